@@ -23,7 +23,7 @@ pub fn spot(column: Int, grains_below: Int) -> Spot {
 pub data Bed { columns: List<List<Grain>> }
 
 // How many times this grain is in the bed.
-pub fn Bed.copies_of(self, grain: Grain) -> Int {
+pub spec fn Bed.copies_of(self, grain: Grain) -> Int {
   @columns.sum(column => column.count(other => other == grain))
 }
 
@@ -57,8 +57,20 @@ pub fn Bed.fall(self, move: Move) -> Int {
   @takeoff(move).height - @landing(move).height
 }
 
+// Whether `next` is this bed with the move made, and with nothing else changed.
+pub spec fn Bed.becomes(self, next: Bed, move: Move) -> Bool {
+  @allows(move)
+    and next.columns.size == @columns.size
+    and @columns[move.from] == next.columns[move.from] + [@mover(move)]
+    and next.columns[move.to] == @columns[move.to] + [@mover(move)]
+    and every i in 0..@columns.size {
+      i == move.from or i == move.to or next.columns[i] == @columns[i]
+    }
+}
+
 pub fn Bed.hop(edit self, move: Move) {
   require @allows(move)
+  claim (old self).becomes(self, move)
 
   // No grain appears or vanishes.
   claim every grain: Grain { @copies_of(grain) == old @copies_of(grain) }
@@ -77,9 +89,8 @@ pub fn Bed.after(self, move: Move) -> Bed {
 }
 
 // Every hop has a reverse, which carries the same grain back and leaves the bed as it was.
-pub proof fn hop_is_undone(bed: Bed, move: Move) {
-  require bed.allows(move)
-  claim bed.after(move).allows(move.reversed())
-  claim bed.after(move).mover(move.reversed()) == bed.mover(move)
-  claim bed.after(move).after(move.reversed()) == bed
+pub proof fn hop_is_undone(before: Bed, after: Bed, move: Move) {
+  require before.becomes(after, move)
+  claim after.becomes(before, move.reversed())
+  claim after.mover(move.reversed()) == before.mover(move)
 }

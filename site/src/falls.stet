@@ -1,0 +1,73 @@
+// The waterfall as a whole: a ledge, a pool, and the nudges that wear the one into the other.
+import random { Rng }
+import ./bed { Bed, Grain, Move }
+import ./water { Water }
+
+pub const width = 80
+pub const ledge_width = 28
+pub const ledge_height = 22
+const pool_floor = 4
+
+// The lip moves back once its column has lost this many grains.
+const wear = 2
+
+// A grain's number tells which layer of the rock it began in.
+pub fn layer_of(grain: Grain) -> Int { grain % ledge_height }
+
+pub fn fresh_ledge() -> Bed {
+  Bed { columns: List.filled_by(width, column => fresh_column(column)) }
+}
+
+fn fresh_column(column: Int) -> List<Grain> {
+  height = if column < ledge_width { ledge_height } else { pool_floor }
+  List.filled_by(height, layer => column * ledge_height + layer)
+}
+
+// Where the water pours, now that the ledge has worn to this shape.
+pub fn water_over(bed: Bed) -> Water {
+  Water { lip: bed.columns.find_where(column => column.size <= ledge_height - wear) else 0 }
+}
+
+// A run of neighboring gaps.
+pub data Stretch { first_gap: Size, gaps: Size } where gaps >= 1
+
+pub const everywhere = Stretch { first_gap: 0, gaps: width - 1 }
+
+// The number of nudges in which each gap is tried once in each direction, on average.
+pub fn Stretch.sweep(self) -> Int { 2 * @gaps }
+
+// Nudges a grain toward one of the stretch's gaps, and returns its move if it's going to hop. Every
+// gap and both directions are tried equally often, so only the rarities favor one hop over another.
+pub fn nudge(bed: Bed, water: Water, stretch: Stretch, edit rng: Rng) -> Move? {
+  claim if result is some(move) { bed.allows(move) }
+
+  gap = stretch.first_gap + rng.below(stretch.gaps)
+  downstream = Move { from: gap, to: gap + 1 }
+  move = if rng.below(2) == 0 { downstream } else { downstream.reversed() }
+  if bed.allows(move) and are_all_heads(water.rarity(bed, move), edit rng) { move } else { none }
+}
+
+// Flipping real coins keeps even the smallest chance exact, where a float would round it to zero.
+pub fn are_all_heads(flips: Int, edit rng: Rng) -> Bool {
+  for _ in 0..flips {
+    if rng.below(2) == 0 { return false }
+  }
+
+  true
+}
+
+// Lets the water work on the whole bed for a while.
+pub fn erode(edit bed: Bed, sweeps: Int, edit rng: Rng) {
+  claim every grain: Grain { bed.copies_of(grain) == old bed.copies_of(grain) }
+
+  for _ in 0..sweeps {
+    invariant every grain: Grain { bed.copies_of(grain) == old bed.copies_of(grain) }
+
+    water = water_over(bed)
+    for _ in 0..everywhere.sweep() {
+      invariant every grain: Grain { bed.copies_of(grain) == old bed.copies_of(grain) }
+
+      if nudge(bed, water, everywhere, edit rng) is some(move) { bed.hop(move) }
+    }
+  }
+}

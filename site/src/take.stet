@@ -1,0 +1,75 @@
+// A take is a short record of what the grains did, from which the evidence is worked out.
+import ./bed { Bed, Grain, Move, hop_is_undone }
+import ./water { Water }
+
+// `time` runs from 0 at the start of the take to 1 at its end.
+pub data Hop { move: Move, time: F64, evidence: Int }
+
+// The same hop, as it looks when the film runs the other way.
+pub fn Hop.reversed(self) -> Hop {
+  Hop { move: @move.reversed(), time: 1.0 - @time, evidence: -@evidence }
+}
+
+// Whether the hop leads from one bed to the other, with the evidence that the chances give it.
+spec fn leads(before: Bed, hop: Hop, after: Bed, water: Water) -> Bool {
+  before.becomes(after, hop.move)
+    and hop.evidence == water.rarity(after, hop.move.reversed()) - water.rarity(before, hop.move)
+}
+
+proof fn leads_back(before: Bed, hop: Hop, after: Bed, water: Water) {
+  require leads(before, hop, after, water)
+  claim leads(after, hop.reversed(), before, water)
+
+  hop_is_undone(before, after, hop.move)
+}
+
+// `stills` has the bed before each hop, and after the last one.
+pub type Take {
+  pub readonly water: Water,
+  pub readonly stills: List<Bed>,
+  pub readonly hops: List<Hop>,
+}
+  claim @stills.size == @hops.size + 1
+  // Each still follows from the one before by a hop that the water allows.
+  claim every i in 0..@hops.size { leads(@stills[i], @hops[i], @stills[i + 1], @water) }
+  // No grain appears or vanishes.
+  claim every still in @stills {
+    every grain: Grain { still.copies_of(grain) == @stills[0].copies_of(grain) }
+  }
+
+pub fn Take.new(opening: Bed, water: Water) -> Take { Take { water, stills: [opening], hops: [] } }
+
+pub fn Take.opening(self) -> read Bed { @stills[0] }
+
+pub fn Take.closing(self) -> read Bed { @stills[@hops.size] }
+
+pub fn Take.add(edit self, move: Move, time: F64) {
+  require @closing().allows(move)
+
+  evidence = @water.evidence(@closing(), move)
+  next = @closing().after(move)
+  @stills.push(next)
+  @hops.push(Hop { move, time, evidence })
+}
+
+// The evidence that this order is the true one, in bits. These hops are 2 ^ evidence times as
+// likely as the hops that would undo them, so a negative number favors the other order.
+pub fn Take.evidence(self) -> Int { @hops.sum(hop => hop.evidence) }
+
+// The result is a Take, so the reversed film is one that the water could have made too.
+pub fn Take.reversed(self) -> Take {
+  claim result.stills == @stills.reversed()
+  claim result.evidence() == -@evidence()
+
+  prove every i in 0..@hops.size {
+    leads(@stills[i + 1], @hops[i].reversed(), @stills[i], @water)
+  } by {
+    leads_back(@stills[i], @hops[i], @stills[i + 1], @water)
+  }
+
+  Take {
+    water: @water,
+    stills: @stills.reversed(),
+    hops: @hops.reversed().map(hop => hop.reversed()),
+  }
+}
