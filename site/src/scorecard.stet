@@ -1,0 +1,92 @@
+// The score, and how hard the next clip should be. Every figure about the player comes from here.
+import ./clip { Direction, favored }
+
+// The evidence in the first clip, which is also the most that's ever asked for.
+pub const strongest = 120
+
+// `evidence` is the clip's as it was shown, so it's positive if the clip looked forward.
+pub data Answer { evidence: Int, truth: Direction, call: Direction }
+
+pub fn Answer.bits(self) -> Int { @evidence.abs() }
+
+pub fn Answer.is_right(self) -> Bool { @call == @truth }
+
+pub fn Answer.follows_evidence(self) -> Bool { favored(@evidence) == @call }
+
+pub fn Answer.is_ideal_right(self) -> Bool { favored(@evidence) == @truth }
+
+pub table Outcome | label: Str {
+  right           | "Right"
+  wrong           | "Wrong"
+  lucky           | "Lucky"
+  fooled          | "Fluke"
+  blank           | "Not counted"
+}
+
+// On a fluke, the evidence points the wrong way. To follow it is to be fooled, and to go against it
+// is to be lucky.
+pub fn Answer.outcome(self) -> Outcome {
+  claim (result == :blank) == (@evidence == 0)
+
+  if @evidence == 0 { return :blank }
+  match (@is_right(), @follows_evidence()) {
+    (true, true) => :right
+    (true, false) => :lucky
+    (false, true) => :fooled
+    (false, false) => :wrong
+  }
+}
+
+pub type Scorecard { pub readonly answers: List<Answer> }
+  // A clip with no evidence is never on the card.
+  claim every answer in @answers { answer.evidence != 0 }
+
+pub fn Scorecard.new() -> Scorecard { Scorecard { answers: [] } }
+
+pub fn Scorecard.record(edit self, answer: Answer) {
+  claim if answer.evidence == 0 { identical(self, old self) }
+  claim if answer.evidence != 0 { @answers == old @answers + [answer] }
+
+  if answer.evidence != 0 { @answers.push(answer) }
+}
+
+pub fn Scorecard.player_score(self) -> Int { @answers.count(answer => answer.is_right()) }
+
+pub fn Scorecard.ideal_score(self) -> Int { @answers.count(answer => answer.is_ideal_right()) }
+
+// The evidence to look for in the next clip.
+pub fn Scorecard.wanted(self) -> Size {
+  claim if @answers.last() is some(last) {
+    result == wanted_after(last)
+  } else {
+    result == strongest
+  }
+
+  last = @answers.last() else return strongest
+  wanted_after(last)
+}
+
+// This goes by the evidence that the last clip really held, and not by what was wanted of it. It
+// asks whether the player read that evidence, so a fluke neither helps nor hurts them.
+fn wanted_after(last: Answer) -> Size {
+  claim 1 <= result <= strongest
+  claim if last.follows_evidence() { result < last.bits() or result == 1 }
+  claim if not last.follows_evidence() { result > last.bits() or result == strongest }
+
+  bits = min(last.bits(), 2 * strongest)
+  next = if not last.follows_evidence() {
+    2 * bits + 1
+  } else if bits > 12 {
+    bits * 11 / 20
+  } else {
+    bits * 3 / 4
+  }
+
+  next.clamp(1, strongest)
+}
+
+// Someone who always follows the evidence is never behind the ideal observer, or ahead of it.
+pub proof fn following_is_ideal(card: Scorecard) {
+  require every answer in card.answers { answer.follows_evidence() }
+  claim card.player_score() == card.ideal_score()
+}
