@@ -1,0 +1,99 @@
+// One game: a fresh ledge, which wears back as clips are filmed from it and called.
+import random { Rng }
+import ./bed { Bed }
+import ./clip { Clip, Direction }
+import ./falls
+import ./scorecard { Answer, Scorecard }
+import ./scout
+
+// A game ends after this many clips with evidence. Those with none are extra.
+pub const length = 20
+
+// The player first meets a clip with no evidence after this many others.
+const warm_up = 5
+
+// A clip holds a still for every hop, so it's shared and not copied.
+pub data Round { clip: Frozen<Clip>, answer: Answer }
+
+pub type Game {
+  rng: Rng,
+  pub readonly clip: Frozen<Clip>,
+  // This is none until the player has called the clip.
+  pub readonly answer: Answer? = none,
+  pub readonly rounds: List<Round> = [],
+  pub readonly card: Scorecard = Scorecard(),
+}
+  claim @card.answers.size <= length
+  claim if @answer is none { @card.answers.size < length }
+
+pub fn Game.new(seed: Int) -> Game {
+  var rng = random.new(seed)
+  bed = crumbling_ledge(edit rng)
+  first = film(bed, scorecard.strongest, edit rng)
+  Game { rng, clip: first }
+}
+
+pub fn Game.is_over(self) -> Bool { @card.answers.size == length }
+
+pub fn Game.call(edit self, call: Direction) {
+  // A clip can be called only once.
+  claim if old @answer is not none { identical(self, old self) }
+
+  // A clip with no evidence leaves the score and the difficulty alone, whatever is called.
+  claim if @clip.evidence() == 0 { identical(@card, old @card) }
+
+  // Any other clip is scored by its own evidence and its true direction.
+  claim if old @answer is none and @clip.evidence() != 0 {
+    @card.answers
+      == old @card.answers + [Answer { evidence: @clip.evidence(), truth: @clip.direction, call }]
+  }
+
+  if @answer is not none { return }
+  answer = Answer { evidence: @clip.evidence(), truth: @clip.direction, call }
+  @answer = answer
+  @card.record(answer)
+  @rounds.push(Round { clip: @clip, answer })
+}
+
+// Films the next clip, unless this one is still to be called or was the last.
+pub fn Game.advance(edit self) {
+  claim identical(@card, old @card)
+  claim if old @answer is none or old @is_over() {
+    identical(self, old self)
+  } else {
+    @answer is none
+  }
+
+  last = @answer else return
+  if @is_over() { return }
+
+  var bed = copy @clip.filmed.closing()
+  let_time_pass(edit bed, edit @rng)
+  is_blank = @card.answers.size >= warm_up and last.evidence != 0 and @rng.below(6) == 0
+  @clip = film(bed, if is_blank { 0 } else { @card.wanted() }, edit @rng)
+  @answer = none
+}
+
+// The coin is flipped after the take is chosen, so nothing about the take can depend on it.
+fn film(bed: Bed, wanted: Size, edit rng: Rng) -> Frozen<Clip> {
+  filmed = scout.find_take(bed, wanted, edit rng)
+  Frozen.of(Clip { filmed, direction: if rng.below(2) == 0 { :forward } else { :backward } })
+}
+
+// The first clip should be an obvious one, so this waits for a tall column to start giving way.
+fn crumbling_ledge(edit rng: Rng) -> Bed {
+  var bed = falls.fresh_ledge()
+  falls.erode(edit bed, 40, edit rng)
+  for _ in 0..200 {
+    lip = falls.water_over(bed).lip
+    if bed.columns[lip].size >= bed.columns[lip + 1].size + 10 { break }
+    falls.erode(edit bed, 1, edit rng)
+  }
+
+  bed
+}
+
+// Half of the ledge is spared, so that there's always a face left to collapse.
+fn let_time_pass(edit bed: Bed, edit rng: Rng) {
+  if falls.water_over(bed).lip > falls.ledge_width / 2 { falls.erode(edit bed, 10, edit rng) }
+}

@@ -1,0 +1,66 @@
+import ./clip { favored }
+
+// Plays a whole game, following the evidence of each clip that has at least this many bits, and
+// going against the rest.
+pub fn played(seed: Int, senses: Int) -> Game {
+  var game = Game(seed)
+  while not game.is_over() {
+    game.advance()
+    best = favored(game.clip.evidence()) else Direction.forward
+    game.call(if game.clip.evidence().abs() >= senses { best } else { best.opposite() })
+  }
+
+  game
+}
+
+test "a game opens with a large collapse" {
+  game = Game(each(0..30))
+  expect game.clip.evidence().abs() >= 80
+}
+
+test "clips fade to a single bit for someone who reads them all, and blank ones are extra" {
+  game = played(each(0..4), 1)
+  expect game.card.answers.size == 20
+  expect game.card.answers[12..].all(answer => answer.bits() == 1)
+  expect game.card.player_score() == game.card.ideal_score()
+  expect game.card.answers == game.rounds.map(round => round.answer).filter(it => it.evidence != 0)
+}
+
+test "clips stay near the limit of what a player can sense" {
+  game = played(each(0..4), 8)
+  expect game.card.answers[8..].all(answer => 4 <= answer.bits() <= 20)
+}
+
+test "some clips are blank, but never early on or twice running, and half are reversed" {
+  games = List.filled_by(10, seed => played(seed, 4))
+  for game in games {
+    is_blank = game.rounds.map(round => round.answer.evidence == 0)
+    expect not is_blank[..5].has(true)
+    for i in 1..is_blank.size { expect not (is_blank[i - 1] and is_blank[i]) }
+  }
+
+  answers = games.flat_map(game => game.rounds.map(round => round.answer))
+  expect 10 <= answers.count(answer => answer.evidence == 0) <= 40
+  reversed = answers.count(answer => answer.truth == :backward)
+  expect (F64(reversed) / F64(answers.size)).is_near(0.5, 0.1)
+}
+
+test "a second call changes nothing, and nor does moving on before a call or after the end" {
+  var game = Game(1)
+  game.advance()
+  expect game.clip == Game(1).clip
+  game.call(:forward)
+  game.call(:backward)
+  expect game.rounds.map(round => round.answer.call) == [:forward]
+
+  var finished = played(1, 1)
+  finished.advance()
+  expect finished.answer is not none
+}
+
+test "every clip of a game has the grains that the ledge began with" {
+  grains = falls.fresh_ledge().columns.flat_map(column => column).sorted()
+  for round in played(2, 6).rounds {
+    expect round.clip.shown().closing().columns.flat_map(column => column).sorted() == grains
+  }
+}
