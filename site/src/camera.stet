@@ -25,3 +25,34 @@ pub fn Camera.shows(self, point: Point, margin: F64) -> Bool {
   @left + margin <= point.x <= @left + @width - margin
     and @bottom + margin <= point.y <= @bottom + @height() - margin
 }
+
+// A close-up is never tighter than this many grains across.
+const tightest = 13.0
+const breathing_room = 1.6
+
+// The closest view that has all of these points in it, and doesn't stray outside the scene.
+pub fn close_up(points: [Point]) -> Camera {
+  (xs, ys) = (points.map(point => point.x), points.map(point => point.y))
+  (some(left), some(right), some(bottom), some(top)) =
+    (xs.min(), xs.max(), ys.min(), ys.max()) else return wide_shot
+
+  across = right - left + 2.0 * breathing_room
+  upright = (top - bottom + 2.0 * breathing_room) * pixels_wide / pixels_high
+  width = max(across, upright).clamp(tightest, wide_shot.width)
+  height = width * pixels_high / pixels_wide
+  Camera {
+    left: ((left + right - width) / 2.0).clamp(0.0, wide_shot.width - width),
+    bottom: max((bottom + top - height) / 2.0, wide_shot.bottom),
+    width,
+  }
+}
+
+// The view partway through a zoom from the wide shot to this one, as `progress` goes from 0 to 1.
+pub fn Camera.approached(self, progress: F64) -> Camera {
+  remaining = (1.0 - progress).powi(3) * (1.0 + 3.0 * progress)
+  Camera {
+    left: @left + (wide_shot.left - @left) * remaining,
+    bottom: @bottom + (wide_shot.bottom - @bottom) * remaining,
+    width: @width + (wide_shot.width - @width) * remaining,
+  }
+}

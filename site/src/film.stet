@@ -1,0 +1,92 @@
+// A film is a clip laid out frame by frame, ready to paint.
+import ./bed { Grain }
+import ./camera { Camera }
+import ./clip { Clip }
+import ./motion { Flight, Point, Sprite, longest_flight }
+import ./take { Take }
+import ./water { Water }
+
+pub const frames_per_second = 60.0
+pub const last_frame = 210
+pub const seconds = F64(last_frame) / frames_per_second
+
+// The grains that hop are the cast, and each frame says where they are. The rest are scenery.
+pub type Film {
+  pub readonly water: Water,
+  pub readonly camera: Camera,
+  scenery: List<Sprite>,
+  cast: List<Grain>,
+  frames: List<List<Point>>,
+}
+  claim @frames.size == last_frame + 1
+  // No frame leaves out one of the cast, or has one too many.
+  claim every frame in @frames { frame.size == @cast.size }
+
+// A backward clip is never laid out afresh. It gets the forward clip's frames.
+pub fn Film.new(clip: Clip) -> Film {
+  claim if develop(clip.filmed) returns forward {
+    if clip.direction == :forward { identical(result, forward) } else { result.mirrors(forward) }
+  }
+
+  var film = develop(clip.filmed)
+  if clip.direction == :backward { film.frames.reverse() }
+
+  film
+}
+
+// Whether this has exactly the other film's frames, in the opposite order, and differs in no other
+// way.
+spec fn Film.mirrors(self, other: Film) -> Bool {
+  identical(@frames, other.frames.reversed())
+    and identical(
+      (@water, @camera, @scenery, @cast),
+      (other.water, other.camera, other.scenery, other.cast),
+    )
+}
+
+// Every grain in the scene, as it is in one frame.
+pub fn Film.sprites(self, frame: Int) -> List<Sprite> {
+  require 0 <= frame <= last_frame
+  claim result.map(sprite => sprite.grain) == @scenery.map(sprite => sprite.grain) + @cast
+
+  @scenery + List.filled_by(@cast.size, i => Sprite { grain: @cast[i], at: @frames[frame][i] })
+}
+
+// The take's hops, timed so that the first and last frames have every grain at rest.
+pub fn flights(filmed: Take) -> List<Flight> {
+  List.filled_by(filmed.hops.size, i => {
+    middle = longest_flight / 2.0 + filmed.hops[i].time * (seconds - longest_flight)
+    Flight(filmed.stills[i], filmed.hops[i].move, middle)
+  })
+}
+
+pub fn second_of(frame: Int) -> F64 { F64(frame) / frames_per_second }
+
+fn develop(filmed: Take) -> Film {
+  hops = flights(filmed)
+  movers = Set.of(hops.map(flight => flight.grain))
+  opening = motion.at_rest(filmed.opening())
+
+  // The cast is painted in the order of its numbers, which says nothing about which end came first.
+  cast = opening.filter(sprite => movers.has(sprite.grain)).sorted_by(sprite => sprite.grain)
+  frames = List.filled_by(last_frame + 1, frame => {
+    cast.map(sprite => position(sprite, hops, second_of(frame)))
+  })
+
+  Film {
+    water: filmed.water,
+    camera: camera.close_up(frames.flat_map(frame => frame)),
+    scenery: opening.filter(sprite => not movers.has(sprite.grain)),
+    cast: cast.map(sprite => sprite.grain),
+    frames,
+  }
+}
+
+fn position(start: Sprite, hops: [Flight], second: F64) -> Point {
+  var point = start.at
+  for flight in hops {
+    if flight.grain == start.grain { point = flight.carry(point, 0.0, flight.progress(second)) }
+  }
+
+  point
+}
