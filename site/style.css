@@ -25,7 +25,8 @@ body {
   background: none;
 }
 
-h1, h2 { font-weight: 500; line-height: 1.1 }
+h1, h2 { font-family: var(--font-heading); font-weight: 500; line-height: 1.1 }
+h2, h3, p { margin: 0 }
 
 /* The picture is on the left, and the words are beside it. */
 .layout {
@@ -58,6 +59,59 @@ h1, h2 { font-weight: 500; line-height: 1.1 }
 
 .transport .end { margin-inline-start: auto }
 
+/* The bar is gray, since amber would hint at forward. */
+.transport progress { --primary: #cbd5e1; flex: 1; height: 4px }
+
+.masthead { display: flex; align-items: center; gap: 0.25rem }
+.masthead h1 { margin: 0 auto 0 0; font-size: clamp(1.25rem, 5vw, 1.75rem) }
+
+.way-forward { color: var(--forward) }
+.way-backward { color: var(--backward) }
+
+.outcome-right, .outcome-lucky { --outcome: #6fdca4 }
+.outcome-wrong { --outcome: #ff8a80 }
+.outcome-fooled { --outcome: #7cc8f0 }
+.outcome-blank { --outcome: #aab3c2 }
+
+.page .card { border: 1px solid #ffffff1c; border-radius: 14px; background: #111827; padding: 1.25rem }
+.eyebrow { color: var(--muted-foreground); font-size: 0.75rem; letter-spacing: 0.08em; text-transform: uppercase }
+button.large { min-height: 3rem; font-size: 1.05rem }
+
+.welcome { align-self: center; gap: 1.1rem }
+.welcome h2 { font-size: clamp(1.9rem, 4vw, 2.6rem) }
+.welcome > p:not(.muted) { color: #ced5e1; font-size: 1.05rem; line-height: 1.55 }
+
+/* The question and the verdict take the same room, so that nothing below them jumps. */
+.turn { display: flex; flex-direction: column; gap: 0.9rem; min-height: 20.5rem }
+.turn > :last-child { margin-top: auto }
+.turn h2, .verdict h2 { font-size: 1.7rem }
+
+.calls { display: grid; grid-template-columns: 1fr 1fr; gap: 0.75rem }
+
+.calls button {
+  flex-direction: column;
+  gap: 0.4rem;
+  height: auto;
+  padding-block: 1.1rem;
+  border: 1px solid color-mix(in srgb, currentColor 50%, transparent);
+  background: color-mix(in srgb, currentColor 10%, transparent);
+  font-size: 1.1rem;
+  transition: background 0.15s, opacity 0.3s;
+}
+
+.calls button:enabled:hover { background: color-mix(in srgb, currentColor 22%, transparent) }
+.calls svg { width: 1.75rem; height: 1.75rem; fill: currentColor }
+
+.verdict { display: grid; gap: 0.7rem }
+.verdict h2 { color: var(--outcome) }
+
+.facts { display: grid; grid-template-columns: 1fr 1fr; gap: 0.75rem; margin: 0.3rem 0 0 }
+.facts > div { display: block }
+.facts dt { color: var(--muted-foreground); font-size: 0.8rem }
+.facts dd { margin: 0; font-size: 1.45rem; font-weight: 600; font-variant-numeric: tabular-nums }
+.facts dd.muted { font-size: 0.85rem; font-weight: 400 }
+
 @media (max-width: 56rem) {
-  .layout { grid-template-columns: minmax(0, 1fr) }
+  .layout { grid-template-columns: minmax(0, 1fr); gap: 0.75rem }
+  .turn { min-height: 0 }
 }

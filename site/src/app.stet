@@ -1,12 +1,15 @@
-import ./waterfall { Waterfall }
+// Forward or Backward: a game about sensing the direction of time.
+import ./play { Play }
+import ./session
+import ./welcome { Welcome }
 
 view Page() {
   <div class="page dark">
-    <main class="layout">
-      <Waterfall/>
-      <section class="panel">
-        <h1>"Forward or Backward"</h1>
-      </section>
-    </main>
+    <header class="masthead">
+      <h1>
+        <span class="way-forward">"Forward"</span>" or "<span class="way-backward">"Backward"</span>
+      </h1>
+    </header>
+    if session.current is some(current) { <Play current={current}/> } else { <Welcome/> }
   </div>
 }

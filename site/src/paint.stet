@@ -4,6 +4,7 @@ import math { tau }
 import ./bed { Grain }
 import ./camera { Camera }
 import ./falls
+import ./film { Film }
 import ./motion { Sprite }
 import ./paint_land { paint_bedrock, paint_land, scatter }
 import ./paint_water { paint_current, paint_fall, paint_pool, paint_rush }
@@ -23,6 +24,17 @@ pub fn paint_live(pen: CanvasRenderingContext2D, sprites: [Sprite], lip: F64, se
   paint_rush(pen, lip, second)
   paint_bedrock(pen)
   paint_grains(pen, sprites)
+}
+
+// This depends on nothing but its arguments, so a frame looks the same whichever way it's reached.
+pub fn paint_frame(pen: CanvasRenderingContext2D, film: Film, frame: Int, camera: Camera) {
+  aim(pen, camera)
+  paint_land(pen)
+  paint_pool(pen)
+  paint_current(pen, film.water)
+  paint_fall(pen, F64(film.water.lip))
+  paint_bedrock(pen)
+  paint_grains(pen, film.sprites(frame).filter(sprite => camera.shows(sprite.at, -1.0)))
 }
 
 // From here on the pen draws in grains, with y upward.

@@ -5,6 +5,7 @@ import ./camera
 import ./clip { Direction }
 import ./falls
 import ./paint
+import ./projector { seconds_to_next_frame }
 import ./reel { Reel }
 
 // The reel begins this many seconds in, so that there's something to wind back.
@@ -23,15 +24,11 @@ pub view Waterfall() {
     var reel = Reel(Random.below(1_000_000_000))
     reel.wind(head_start)
     var lip = F64(falls.water_over(reel.bed).lip)
-    var last_frame = await Window.next_frame()
+    var last_time = await Window.next_frame()
     loop {
       paint.paint_live(pen, reel.sprites(), lip, reel.second)
       await until @running is not none
-      now = await Window.next_frame()
-
-      // There are no frames during a pause or in a hidden tab, so a long gap counts as a short one.
-      seconds = min(now - last_frame, 100.0) / 1000.0
-      last_frame = now
+      seconds = await seconds_to_next_frame(edit last_time)
       way = @running else continue
       reel.wind(if way == :forward { seconds } else { -seconds })
 

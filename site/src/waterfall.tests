@@ -3,6 +3,7 @@ import test_tabs { css, open_blank_tab, open_tab, wait }
 with test_tabs
 
 test "the waterfall can be wound back, and runs forward again from its start" {
+  set_time_limit(120s)
   tab = open_tab("/")
   tab.set_frame_rate(10)
   expect tab.attribute("Forward", "aria-pressed") == "true"

@@ -1,0 +1,56 @@
+// The screen on which a clip is watched and called.
+import icons { Icon }
+import ./film
+import ./game { Game }
+import ./projector
+import ./screen { Screen }
+import ./session
+import ./verdict { Verdict }
+
+pub view Play(current: Game) {
+  <main class="layout">
+    <figure class="stage">
+      <Screen clip={current.clip}/>
+      <div class="transport">
+        <button
+          class="ghost"
+          disabled={projector.is_leading_in}
+          on.click={projector.play_from_start()}
+        >
+          <Icon name={icons.rotate_ccw}/>"Watch again"
+        </button>
+        <progress
+          aria-label="How far the clip has played"
+          max={film.last_frame}
+          value={projector.frame}
+        ></progress>
+      </div>
+    </figure>
+    <div class="panel">
+      <section class="card turn" aria-live="polite">
+        if current.answer is some(answer) {
+          <Verdict answer={answer}/>
+          <button class="primary large" autofocus on.click={session.move_on()}>"Next clip"</button>
+        } else {
+          <Question number={current.card.answers.size + 1}/>
+        }
+      </section>
+    </div>
+  </main>
+}
+
+view Question(number: Int) {
+  <p class="eyebrow">"Clip {number} of {game.length}"</p>
+  <h2>"Which way is time running?"</h2>
+  <div class="calls">
+    <button class="way-backward" disabled={not session.can_call} on.click={session.call(:backward)}>
+      <Icon name={icons.rewind}/>"Backward"
+    </button>
+    <button class="way-forward" disabled={not session.can_call} on.click={session.call(:forward)}>
+      <Icon name={icons.fast_forward}/>"Forward"
+    </button>
+  </div>
+  <p class="muted hint">
+    "Grains would rather fall than climb, and they drift with the current (›)."
+  </p>
+}

@@ -1,0 +1,31 @@
+// The game that's being played, and all that the player can do to it.
+import router
+import ./clip { Direction }
+import ./game { Game }
+import ./projector
+
+// This is none on the first screen.
+pub var current: Game? = none
+
+pub live can_call = @current is some(game) and game.answer is none and not projector.is_leading_in
+
+// A link can name the ledge for the first game, so that two people can play the same one.
+pub fn start() {
+  linked = if @current is none { router.query("ledge")?.to_int() } else { none }
+  @current = Game(linked else Random.below(1_000_000))
+  projector.introduce()
+}
+
+pub fn call(direction: Direction) {
+  if @can_call and edit @current is some(game) {
+    game.call(direction)
+    projector.play_from_start()
+  }
+}
+
+pub fn move_on() {
+  if edit @current is some(game) and game.answer is not none and not game.is_over() {
+    game.advance()
+    projector.introduce()
+  }
+}

@@ -1,0 +1,23 @@
+// The first screen.
+import ./game
+import ./session
+import ./waterfall { Waterfall }
+
+pub view Welcome() {
+  <main class="layout">
+    <Waterfall/>
+    <section class="panel welcome">
+      <h2>"Can you tell which way time is running?"</h2>
+      <p>
+        "Nobody mistakes a crumbling cliff for one that's putting itself back together. But move in "
+        "close, and a few jostling grains can look just as natural in reverse."
+      </p>
+      <p>
+        "You'll see short clips, each played forward or backward. Call them well and they get "
+        "fainter, until you find how little change you need to sense time's direction."
+      </p>
+      <button class="primary large" autofocus on.click={session.start()}>"Start"</button>
+      <p class="muted">"There are {game.length} clips, and it takes about three minutes."</p>
+    </section>
+  </main>
+}

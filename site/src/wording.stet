@@ -1,0 +1,45 @@
+// How the page puts its figures into words.
+import ./scorecard { Answer, Outcome }
+
+pub fn bits(count: Int) -> Text { count.with_noun("bit", "bits") }
+
+pub table strength(bits: Int) -> Str {
+  0       => "No evidence"
+  1..=2   => "A whisper"
+  3..=6   => "Faint"
+  7..=15  => "Subtle"
+  16..=49 => "Clear"
+  else    => "Obvious"
+}
+
+// Each bit doubles the odds.
+pub fn odds(bits: Int) -> Text {
+  if bits == 0 { return "even" }
+  if bits < 20 { return "{2.pow(bits).with_commas()} to 1" }
+  power = (F64(bits) * 2.0.log10()).floor().to_int_clamped()
+  "over 10{superscript(power)} to 1"
+}
+
+fn superscript(number: Int) -> Text {
+  digits = ["⁰", "¹", "²", "³", "⁴", "⁵", "⁶", "⁷", "⁸", "⁹"]
+  "{number}".bytes.map(digit => digits[digit - '0']).join("")
+}
+
+pub table headline(outcome: Outcome) -> Str {
+  :right  => "Right."
+  :wrong  => "Not this time."
+  :lucky  => "Right, against the odds."
+  :fooled => "A fluke."
+  :blank  => "There was no telling."
+}
+
+pub fn explanation(answer: Answer) -> Text {
+  ran = "It ran {answer.truth.name}"
+  match answer.outcome() {
+    :right => "{ran}, as you said."
+    :wrong => "{ran}, and you said {answer.call.name}."
+    :lucky => "{ran}, though the evidence pointed the other way."
+    :fooled => "{ran}, but you read the evidence well. It fooled the ideal observer too."
+    :blank => "{ran}, but it was just as likely either way, so this one doesn't count."
+  }
+}

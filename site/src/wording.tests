@@ -1,0 +1,14 @@
+test "odds double with each bit, and huge ones are rounded down to a power of ten" {
+  expect [0, 1, 4, 19].map(odds) == ["even", "2 to 1", "16 to 1", "524,288 to 1"]
+  expect [20, 23, 24, 120].map(odds)
+    == ["over 10⁶ to 1", "over 10⁶ to 1", "over 10⁷ to 1", "over 10³⁶ to 1"]
+}
+
+test "each outcome is explained by the clip's true direction" {
+  said_forward = Answer { evidence: -3, truth: :backward, call: :forward }
+  expect explanation(said_forward) == "It ran backward, and you said forward."
+  expect explanation(Answer { ..said_forward, call: :backward }) == "It ran backward, as you said."
+  expect explanation(Answer { ..said_forward, evidence: 3 }).ends_with("the ideal observer too.")
+  expect explanation(Answer { ..said_forward, evidence: 0 }).ends_with("doesn't count.")
+  expect explanation(Answer { ..said_forward, truth: :forward }).ends_with("the other way.")
+}
