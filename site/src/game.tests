@@ -15,7 +15,7 @@ pub fn played(seed: Int, senses: Int) -> Game {
 
 test "a game opens with a large collapse" {
   game = Game(each(0..30))
-  expect game.clip.evidence().abs() >= 80
+  expect game.clip.evidence().abs() >= 150
 }
 
 test "clips fade to a single bit for someone who reads them all, and blank ones are extra" {

@@ -2,7 +2,7 @@
 import ./clip { Direction, favored }
 
 // The evidence in the first clip, which is also the most that's ever asked for.
-pub const strongest = 120
+pub const strongest = 200
 
 // `evidence` is the clip's as it was shown, so it's positive if the clip looked forward.
 pub data Answer { evidence: Int, truth: Direction, call: Direction }
@@ -77,7 +77,7 @@ fn wanted_after(last: Answer) -> Size {
   next = if not last.follows_evidence() {
     2 * bits + 1
   } else if bits > 12 {
-    bits * 11 / 20
+    bits / 2
   } else {
     bits * 3 / 4
   }

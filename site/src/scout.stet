@@ -20,10 +20,10 @@ data Trial { cues: List<Cue> = [], evidence: Int = 0 }
 pub fn find_take(bed: Bed, wanted: Size, edit rng: Rng) -> Take {
   water = falls.water_over(bed)
   target = if is_fluke(wanted, edit rng) { -wanted } else { wanted }
-  var best = run_trial(bed, water, edit rng)
+  var best = run_trial(bed, water, wanted, edit rng)
   for _ in 1..most_trials {
     if best.distance_from(target) <= wanted / 10 { break }
-    trial = run_trial(bed, water, edit rng)
+    trial = run_trial(bed, water, wanted, edit rng)
     if trial.distance_from(target) < best.distance_from(target) { best = trial }
   }
 
@@ -46,9 +46,11 @@ fn Trial.distance_from(self, target: Int) -> Int {
 }
 
 // Only the grains in one stretch are nudged, so that none crosses the edge of the close-up.
-fn run_trial(opening: Bed, water: Water, edit rng: Rng) -> Trial {
+fn run_trial(opening: Bed, water: Water, wanted: Size, edit rng: Rng) -> Trial {
   stretch = choose_stretch(water, edit rng)
-  nudges = rng.between(2, 7) * stretch.sweep()
+
+  // A large collapse needs longer to happen.
+  nudges = rng.between(2, 7 + min(wanted, 200) / 20) * stretch.sweep()
   var bed = copy opening, trial = Trial {}
   for i in 0..nudges {
     move = falls.nudge(bed, water, stretch, edit rng) else continue
