@@ -39,6 +39,7 @@ h2, h3, p { margin: 0 }
 .panel { display: grid; gap: 1rem }
 
 .stage {
+  position: relative;
   margin: 0;
   overflow: hidden;
   border: 1px solid #ffffff1c;
@@ -61,6 +62,32 @@ h2, h3, p { margin: 0 }
 
 /* The bar is gray, since amber would hint at forward. */
 .transport progress { --primary: #cbd5e1; flex: 1; height: 4px }
+
+.stage figcaption { margin: 0; padding: 0 0.9rem 0.75rem; font-size: 0.875rem; text-align: center }
+
+.running {
+  position: absolute;
+  inset: 0.75rem auto auto 0.75rem;
+  padding: 0.25rem 0.75rem;
+  border-radius: 1rem;
+  background: #0b101bd9;
+  font-size: 0.875rem;
+  font-weight: 600;
+}
+
+/* The slider is invisible, and the graph under it shows where it is. */
+.scrubber { position: relative; flex: 1; min-width: 0; height: 3.25rem; border-radius: 4px }
+.scrubber svg, .scrubber input { position: absolute; inset: 0; width: 100%; max-width: none; height: 100%; margin: 0 }
+.scrubber input { opacity: 0; cursor: ew-resize }
+.scrubber:has(:focus-visible) { outline: 2px solid var(--ring); outline-offset: 3px }
+.scrubber polygon { fill: currentColor; fill-opacity: 0.75 }
+.scrubber line { vector-effect: non-scaling-stroke }
+.scrubber .zero { stroke: #64748b }
+.scrubber .playhead { stroke: white; stroke-width: 2 }
+.scrubber .unplayed { fill: #111827; fill-opacity: 0.7 }
+
+.so-far { display: grid; width: 4.25rem; line-height: 1.2; text-align: center }
+.so-far strong { font-size: 1.35rem; font-variant-numeric: tabular-nums }
 
 .masthead { display: flex; align-items: center; gap: 0.25rem }
 .masthead h1 { margin: 0 auto 0 0; font-size: clamp(1.25rem, 5vw, 1.75rem) }

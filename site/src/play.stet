@@ -1,31 +1,21 @@
 // The screen on which a clip is watched and called.
 import icons { Icon }
+import ./clip { Clip }
 import ./film
 import ./game { Game }
 import ./projector
+import ./review { Review }
 import ./screen { Screen }
 import ./session
 import ./verdict { Verdict }
 
 pub view Play(current: Game) {
   <main class="layout">
-    <figure class="stage">
-      <Screen clip={current.clip}/>
-      <div class="transport">
-        <button
-          class="ghost"
-          disabled={projector.is_leading_in}
-          on.click={projector.play_from_start()}
-        >
-          <Icon name={icons.rotate_ccw}/>"Watch again"
-        </button>
-        <progress
-          aria-label="How far the clip has played"
-          max={film.last_frame}
-          value={projector.frame}
-        ></progress>
-      </div>
-    </figure>
+    if current.answer is none {
+      <Watch clip={current.clip}/>
+    } else {
+      <Review called={current.clip}/>
+    }
     <div class="panel">
       <section class="card turn" aria-live="polite">
         if current.answer is some(answer) {
@@ -37,6 +27,27 @@ pub view Play(current: Game) {
       </section>
     </div>
   </main>
+}
+
+// Nothing here may hint at the clip's direction, or at how much evidence it holds.
+view Watch(clip: Clip) {
+  <figure class="stage">
+    <Screen clip={clip}/>
+    <div class="transport">
+      <button
+        class="ghost"
+        disabled={projector.is_leading_in}
+        on.click={projector.play_from_start()}
+      >
+        <Icon name={icons.rotate_ccw}/>"Watch again"
+      </button>
+      <progress
+        aria-label="How far the clip has played"
+        max={film.last_frame}
+        value={projector.frame}
+      ></progress>
+    </div>
+  </figure>
 }
 
 view Question(number: Int) {

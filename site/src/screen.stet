@@ -3,18 +3,22 @@ import browser
 import ./camera
 import ./clip { Clip }
 import ./film { Film }
-import ./paint
+import ./ledger { Entry }
+import ./paint { paint_frame }
+import ./paint_marks { paint_marks }
 import ./projector
 
-pub view Screen(clip: Clip) {
+pub view Screen(clip: Clip, marks: List<Entry> = []) {
   var pen: CanvasRenderingContext2D? = none
   live shown = Film(clip)
 
   task repaint {
-    restart on @pen, @shown, projector.frame, projector.zoom
+    restart on @pen, @shown, marks, projector.frame, projector.zoom
 
     ready = @pen else return
-    paint.paint_frame(ready, @shown, projector.frame, @shown.camera.approached(projector.zoom))
+    lens = @shown.camera.approached(projector.zoom)
+    paint_frame(ready, @shown, projector.frame, lens)
+    paint_marks(ready, marks, film.second_of(projector.frame), lens)
   }
 
   <canvas

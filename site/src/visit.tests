@@ -1,5 +1,7 @@
 // What the page tests share.
 import test_tabs { BrowserTab, open_blank_tab, wait }
+import ./clip { Direction }
+import ./game { Game }
 
 // Starts a game on a ledge that's always the same, and waits until its first clip can be called.
 pub fn start_game(ledge: Int) -> BrowserTab {
@@ -10,6 +12,14 @@ pub fn start_game(ledge: Int) -> BrowserTab {
   tab.click("Start")
   wait_for_lead_in()
   tab
+}
+
+// A ledge whose first clip runs this way.
+pub fn ledge_opening(direction: Direction) -> Int {
+  var ledge = 0
+  while Game(ledge).clip.direction != direction { ledge += 1 }
+
+  ledge
 }
 
 pub fn wait_for_lead_in() { wait(700ms) }

@@ -1,7 +1,12 @@
 // How the page puts its figures into words.
+import ./clip { favored }
 import ./scorecard { Answer, Outcome }
 
 pub fn bits(count: Int) -> Text { count.with_noun("bit", "bits") }
+
+pub fn signed(number: Int) -> Text {
+  if number > 0 { "+{number}" } else if number < 0 { "−{-number}" } else { "0" }
+}
 
 pub table strength(bits: Int) -> Str {
   0       => "No evidence"
@@ -42,4 +47,27 @@ pub fn explanation(answer: Answer) -> Text {
     :fooled => "{ran}, but you read the evidence well. It fooled the ideal observer too."
     :blank => "{ran}, but it was just as likely either way, so this one doesn't count."
   }
+}
+
+// Where a clip's evidence came from.
+pub fn account(fall: Int, drift: Int) -> Text {
+  total = fall + drift
+  sum = match favored(total) {
+    some(way) => "{bits(total.abs())} for {way.name}"
+    none => "no evidence"
+  }
+
+  "On balance, the grains {falling(fall)}{drifting(drift)}, which makes {sum}."
+}
+
+fn falling(fall: Int) -> Text {
+  if fall == 0 { return "climbed as far as they fell" }
+  steps = fall.abs().with_noun("step", "steps")
+  if fall > 0 { "fell {steps}" } else { "climbed {steps}" }
+}
+
+fn drifting(drift: Int) -> Text {
+  if drift == 0 { return "" }
+  hops = drift.abs().with_noun("hop", "hops")
+  " and drifted {hops} {if drift > 0 { "with" } else { "against" }} the current"
 }

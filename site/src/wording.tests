@@ -12,3 +12,12 @@ test "each outcome is explained by the clip's true direction" {
   expect explanation(Answer { ..said_forward, evidence: 0 }).ends_with("doesn't count.")
   expect explanation(Answer { ..said_forward, truth: :forward }).ends_with("the other way.")
 }
+
+test "the account of a clip adds its fall to its drift" {
+  expect account(5, -1)
+    == "On balance, the grains fell 5 steps and drifted 1 hop against the current, which makes 4 bits for forward."
+  expect account(-1, 0) == "On balance, the grains climbed 1 step, which makes 1 bit for backward."
+  expect account(-2, 2)
+    .ends_with("2 steps and drifted 2 hops with the current, which makes no evidence.")
+  expect account(0, 0).starts_with("On balance, the grains climbed as far as they fell,")
+}

@@ -1,0 +1,53 @@
+import test_tabs { css, wait }
+import ./game { Game }
+import ./take { tumble }
+import ./visit { ledge_opening, start_game }
+
+test "the graph steps up and down with the evidence" {
+  ledger = Ledger(Clip { filmed: tumble(), direction: :backward })
+
+  // The total goes to 2, to 0 and to -4, on a scale from 2 at 5 to -4 at 95.
+  expect outline(ledger, total => max(total, 0))
+    == "0,35 211,35 211,5 500,5 500,35 693,35 693,35 1000,35 1000,35"
+  expect outline(ledger, total => min(total, 0))
+    == "0,35 211,35 211,35 500,35 500,35 693,35 693,95 1000,95 1000,35"
+}
+
+test "the evidence builds to the clip's total, and changes sign when the clip is reversed"
+    with test_tabs {
+  set_time_limit(120s)
+  ledge = ledge_opening(:backward)
+  bits = Game(ledge).clip.filmed.evidence()
+  tab = start_game(ledge)
+  expect tab.count(css(".running")) == 0 and not tab.has_text(css("main"), "bits")
+
+  tab.click("Backward")
+  expect tab.is_visible("Running backward")
+  expect tab.texts(css(".so-far strong")) == ["0"]
+  wait(4s)
+  expect tab.texts(css(".so-far strong")) == ["−{bits}"]
+  expect tab.has_text(css("figcaption"), "which makes {bits} bits for backward.")
+
+  tab.click("Reverse it")
+  tab.type("Frame", "210")
+  expect tab.is_visible("Running forward")
+  expect tab.texts(css(".so-far strong")) == ["+{bits}"]
+  expect tab.is_visible("It ran backward, as you said.")
+}
+
+test "scrubbing stops the clip, and Play goes on from there" with test_tabs {
+  tab = start_game(7)
+  tab.click("Forward")
+  tab.type("Frame", "180")
+  wait(1s)
+  expect tab.value("Frame") == "180"
+  tab.click("Play")
+  wait(1s)
+  expect tab.value("Frame") == "210"
+
+  // At the end, Play starts over.
+  tab.click("Play")
+  tab.click("Pause")
+  wait(1s)
+  expect (tab.value("Frame").to_int() else 210) < 30
+}

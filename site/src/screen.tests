@@ -1,0 +1,56 @@
+import test_tabs { BrowserTab, TestColor, css, wait }
+import ./bed { Bed, spot }
+import ./camera { Camera }
+import ./clip { Direction }
+import ./game { Game }
+import ./motion { Point }
+import ./visit { ledge_opening, start_game }
+
+with test_tabs
+
+fn colors_at(tab: BrowserTab, pixels: [Point]) -> List<TestColor> {
+  scale = tab.bounding_box(css("canvas")).width / camera.pixels_wide
+  pixels.map(pixel => tab.color_at(css("canvas"), pixel.x * scale, pixel.y * scale))
+}
+
+// Grains are all warm colors, and the water and the hills behind them are all cool.
+fn expect_to_show(tab: BrowserTab, lens: Camera, still: Bed) {
+  for column, grains in still.columns {
+    top = motion.center(spot(column, grains.size - 1))
+    above = motion.center(spot(column, grains.size))
+    if grains.is_empty()
+        or above.y > 21.0
+        or not (lens.shows(top, 0.5) and lens.shows(above, 0.5)) {
+      continue
+    }
+
+    colors = colors_at(tab, [lens.pixel(top), lens.pixel(above)])
+    expect colors.map(color => color.r > color.b) == [true, false]
+  }
+}
+
+test "a clip ends on the bed that the take left, or if it's backward on the one that it began with" {
+  set_time_limit(120s)
+  direction = each(Direction.forward, Direction.backward)
+  ledge = ledge_opening(direction)
+  clip = Game(ledge).clip
+  tab = start_game(ledge)
+  wait(4s)
+  last = if direction == :forward { clip.filmed.closing() } else { clip.filmed.opening() }
+  expect_to_show(tab, Film(clip).camera, last)
+}
+
+test "the last picture of a backward clip is the first of the same clip run forward" {
+  set_time_limit(120s)
+  grid = List.filled_by(60, i => Point { x: F64(503 + 61 * (i % 10)), y: F64(90 + 150 * (i / 10)) })
+  tab = start_game(ledge_opening(:backward))
+  first = colors_at(tab, grid)
+  wait(4s)
+  last = colors_at(tab, grid)
+  expect last != first
+
+  tab.click("Forward")
+  tab.click("Reverse it")
+  tab.type("Frame", "0")
+  expect colors_at(tab, grid) == last
+}
