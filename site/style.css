@@ -95,9 +95,9 @@ h2, h3, p { margin: 0 }
 .way-forward { color: var(--forward) }
 .way-backward { color: var(--backward) }
 
-.outcome-right, .outcome-lucky { --outcome: #6fdca4 }
+.outcome-right { --outcome: #6fdca4 }
 .outcome-wrong { --outcome: #ff8a80 }
-.outcome-fooled { --outcome: #7cc8f0 }
+.outcome-lucky, .outcome-fooled { --outcome: #7cc8f0 }
 .outcome-blank { --outcome: #aab3c2 }
 
 .page .card { border: 1px solid #ffffff1c; border-radius: 14px; background: #111827; padding: 1.25rem }
@@ -137,6 +137,36 @@ button.large { min-height: 3rem; font-size: 1.05rem }
 .facts dt { color: var(--muted-foreground); font-size: 0.8rem }
 .facts dd { margin: 0; font-size: 1.45rem; font-weight: 600; font-variant-numeric: tabular-nums }
 .facts dd.muted { font-size: 0.85rem; font-weight: 400 }
+
+.facts dd small { color: var(--muted-foreground); font-size: 0.9rem; font-weight: 400 }
+
+.tally { display: grid; gap: 0.9rem }
+.tally .facts { margin: 0 }
+
+.chart { display: grid; gap: 0.4rem; margin: 0 }
+.chart figcaption { margin: 0; color: var(--muted-foreground); font-size: 0.8rem }
+.chart svg { width: 100%; height: auto; overflow: visible }
+.chart text { fill: var(--muted-foreground); font-size: 10px }
+.chart .level { text-anchor: end; dominant-baseline: central }
+.chart .rule { stroke: #ffffff14 }
+.chart polyline { fill: none; stroke-width: 1.5; stroke-linejoin: round }
+.trail polyline { stroke: #ffffff40 }
+
+/* A call that was true is a solid dot and any other is a ring, so color isn't the only sign. */
+.dot { fill: var(--inside, #111827); stroke: var(--outcome); stroke-width: 1.6 }
+.outcome-right, .outcome-lucky { --inside: var(--outcome) }
+
+.legend { display: flex; flex-wrap: wrap; gap: 0.2rem 0.9rem; min-height: 1.2rem; margin: 0; padding: 0; list-style: none }
+.legend li { display: flex; align-items: center; gap: 0.35rem; margin: 0; color: var(--muted-foreground); font-size: 0.8rem }
+
+.legend li::before {
+  content: "";
+  width: 0.6rem;
+  height: 0.6rem;
+  border: 2px solid var(--outcome);
+  border-radius: 50%;
+  background: var(--inside, none);
+}
 
 @media (max-width: 56rem) {
   .layout { grid-template-columns: minmax(0, 1fr); gap: 0.75rem }

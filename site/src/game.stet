@@ -35,6 +35,9 @@ pub fn Game.new(seed: Int) -> Game {
 
 pub fn Game.is_over(self) -> Bool { @card.answers.size == length }
 
+// Every answer so far, including those that didn't count.
+pub fn Game.answers(self) -> List<Answer> { @rounds.map(round => round.answer) }
+
 pub fn Game.call(edit self, call: Direction) {
   // A clip can be called only once.
   claim if old @answer is not none { identical(self, old self) }

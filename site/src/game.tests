@@ -23,7 +23,7 @@ test "clips fade to a single bit for someone who reads them all, and blank ones 
   expect game.card.answers.size == 20
   expect game.card.answers[12..].all(answer => answer.bits() == 1)
   expect game.card.player_score() == game.card.ideal_score()
-  expect game.card.answers == game.rounds.map(round => round.answer).filter(it => it.evidence != 0)
+  expect game.card.answers == game.answers().filter(it => it.evidence != 0)
 }
 
 test "clips stay near the limit of what a player can sense" {
@@ -39,7 +39,7 @@ test "some clips are blank, but never early on or twice running, and half are re
     for i in 1..is_blank.size { expect not (is_blank[i - 1] and is_blank[i]) }
   }
 
-  answers = games.flat_map(game => game.rounds.map(round => round.answer))
+  answers = games.flat_map(game => game.answers())
   expect 10 <= answers.count(answer => answer.evidence == 0) <= 40
   reversed = answers.count(answer => answer.truth == :backward)
   expect (F64(reversed) / F64(answers.size)).is_near(0.5, 0.1)

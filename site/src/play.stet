@@ -5,8 +5,10 @@ import ./film
 import ./game { Game }
 import ./projector
 import ./review { Review }
+import ./scorecard { Scorecard }
 import ./screen { Screen }
 import ./session
+import ./trail { Trail }
 import ./verdict { Verdict }
 
 pub view Play(current: Game) {
@@ -24,6 +26,10 @@ pub view Play(current: Game) {
         } else {
           <Question number={current.card.answers.size + 1}/>
         }
+      </section>
+      <section class="card tally" aria-label="The game so far">
+        <Scores card={current.card}/>
+        <Trail answers={current.answers()}/>
       </section>
     </div>
   </main>
@@ -64,4 +70,14 @@ view Question(number: Int) {
   <p class="muted hint">
     "Grains would rather fall than climb, and they drift with the current (›)."
   </p>
+}
+
+pub view Scores(card: Scorecard) {
+  <dl class="facts scores">
+    <div><dt>"You"</dt><dd>{card.player_score()}<small>" of {card.answers.size}"</small></dd></div>
+    <div>
+      <dt>"Ideal observer"</dt>
+      <dd>{card.ideal_score()}<small>" of {card.answers.size}"</small></dd>
+    </div>
+  </dl>
 }

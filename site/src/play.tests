@@ -1,5 +1,5 @@
 import test_tabs { css, open_tab, wait }
-import ./visit { start_game, wait_for_lead_in }
+import ./visit { advance_both, call_both, start_game }
 
 with test_tabs
 
@@ -43,4 +43,41 @@ test "a clip plays once, and can be watched again" {
   wait(4s)
   expect tab.value(css("progress")) == "210"
   expect tab.is_visible("Clip 1 of 20")
+}
+
+test "the scores and the chart follow the calls" {
+  set_time_limit(120s)
+  tab = start_game(7)
+  var twin = Game(7)
+  expect tab.texts(css(".scores dd")) == ["0 of 0", "0 of 0"]
+  for is_right in [true, false, true] {
+    truth = twin.clip.direction
+    call_both(tab, edit twin, if is_right { truth } else { truth.opposite() })
+    advance_both(tab, edit twin)
+  }
+
+  expect tab.texts(css(".scores dd")) == ["2 of 3", "3 of 3"]
+  expect tab.texts(css(".legend li")) == ["Right", "Wrong"]
+  expect tab.count(css(".dot")) == 3
+  height = 110.0 - 12.5 * F64(twin.answers()[1].bits()).log2()
+  expect tab.attribute(css(".dot.outcome-wrong"), "cx") == "49.2"
+  expect tab.attribute(css(".dot.outcome-wrong"), "cy") == "{height.round_to(1)}"
+}
+
+test "a miss on a clip with no evidence costs nothing, and the clip isn't one of the twenty" {
+  set_time_limit(120s)
+  tab = start_game(2)
+  var twin = Game(2)
+  while twin.clip.evidence() != 0 {
+    call_both(tab, edit twin, twin.clip.direction)
+    advance_both(tab, edit twin)
+  }
+
+  (scores, heading) = (tab.texts(css(".scores dd")), tab.texts(css(".eyebrow")))
+  call_both(tab, edit twin, twin.clip.direction.opposite())
+  expect tab.texts(css(".verdict h2")) == ["There was no telling."]
+  expect tab.texts(css(".verdict dd")) == ["0 bits", "No evidence", "Can't say", "Odds: even"]
+  expect tab.texts(css(".scores dd")) == scores
+  tab.click("Next clip")
+  expect tab.texts(css(".eyebrow")) == heading
 }

@@ -19,7 +19,8 @@ test "the evidence builds to the clip's total, and changes sign when the clip is
   ledge = ledge_opening(:backward)
   bits = Game(ledge).clip.filmed.evidence()
   tab = start_game(ledge)
-  expect tab.count(css(".running")) == 0 and not tab.has_text(css("main"), "bits")
+  expect tab.count(css(".running, .so-far, .dot")) == 0
+  expect not tab.has_text(css("main"), "{bits} bits")
 
   tab.click("Backward")
   expect tab.is_visible("Running backward")

@@ -23,3 +23,15 @@ pub fn ledge_opening(direction: Direction) -> Int {
 }
 
 pub fn wait_for_lead_in() { wait(700ms) }
+
+// Makes this call on the page, and in a game of the test's own that has the same ledge.
+pub fn call_both(tab: BrowserTab, edit twin: Game, direction: Direction) {
+  tab.click(direction.label)
+  twin.call(direction)
+}
+
+pub fn advance_both(tab: BrowserTab, edit twin: Game) {
+  tab.click("Next clip")
+  twin.advance()
+  wait_for_lead_in()
+}
