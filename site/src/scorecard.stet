@@ -54,35 +54,36 @@ pub fn Scorecard.player_score(self) -> Int { @answers.count(answer => answer.is_
 
 pub fn Scorecard.ideal_score(self) -> Int { @answers.count(answer => answer.is_ideal_right()) }
 
-// The evidence to look for in the next clip.
+// The evidence to look for in the next clip. This goes by the evidence that the last clip really
+// held, and not by what was wanted of it. It asks whether the player read that evidence, so a fluke
+// neither helps nor hurts them.
 pub fn Scorecard.wanted(self) -> Size {
-  claim if @answers.last() is some(last) {
-    result == wanted_after(last)
-  } else {
-    result == strongest
+  claim 1 <= result <= strongest
+  claim if @answers.last() is some(last) and last.follows_evidence() {
+    result < last.bits() or result == 1
+  }
+
+  claim if @answers.last() is some(last) and not last.follows_evidence() {
+    result > last.bits() or result == strongest
   }
 
   last = @answers.last() else return strongest
-  wanted_after(last)
-}
-
-// This goes by the evidence that the last clip really held, and not by what was wanted of it. It
-// asks whether the player read that evidence, so a fluke neither helps nor hurts them.
-fn wanted_after(last: Answer) -> Size {
-  claim 1 <= result <= strongest
-  claim if last.follows_evidence() { result < last.bits() or result == 1 }
-  claim if not last.follows_evidence() { result > last.bits() or result == strongest }
-
   bits = min(last.bits(), 2 * strongest)
   next = if not last.follows_evidence() {
     2 * bits + 1
-  } else if bits > 12 {
+  } else if bits > 12 and @is_on_a_run() {
     bits / 2
   } else {
     bits * 3 / 4
   }
 
   next.clamp(1, strongest)
+}
+
+// Halving gets through the easy clips quickly. If it went on after a miss, the clips would settle
+// where the player can only guess, and that says little about them.
+fn Scorecard.is_on_a_run(self) -> Bool {
+  @answers[max(@answers.size - 5, 0)..].all(answer => answer.follows_evidence())
 }
 
 // Someone who always follows the evidence is never behind the ideal observer, or ahead of it.

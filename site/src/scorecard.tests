@@ -24,6 +24,7 @@ test "the player and the ideal observer are scored on the same clips" {
 test "reading the evidence makes the next clip fainter, and misreading it makes it stronger" {
   expect card_of([]).wanted() == 200
   expect card_of([Answer { ..right, evidence: -100 }]).wanted() == 50
+  expect card_of([wrong, Answer { ..right, evidence: -100 }]).wanted() == 75
   expect card_of([right]).wanted() == 6
   expect card_of([wrong]).wanted() == 17
   expect card_of([fooled]).wanted() == 1
