@@ -168,7 +168,27 @@ button.large { min-height: 3rem; font-size: 1.05rem }
   background: var(--inside, none);
 }
 
+/* The results. */
+.results { display: grid; grid-template-columns: repeat(2, minmax(0, 1fr)); gap: 1.5rem 2rem; align-items: start }
+
+.finding { align-self: center; gap: 1.1rem }
+.finding h2 { font-size: clamp(1.9rem, 4vw, 2.9rem); outline: none }
+.finding h2 strong { font-weight: inherit; white-space: nowrap }
+.finding > p:not(.muted) { color: #ced5e1; font-size: 1.05rem; line-height: 1.55 }
+.finding .facts { max-width: 23rem }
+.finding button.large { padding-inline: 1.5rem }
+
+.ideal { --outcome: #cbd5e1; --inside: var(--outcome); color: var(--outcome) }
+.player { --outcome: #6fdca4; --inside: var(--outcome); color: var(--outcome) }
+
+.curves .tick { text-anchor: middle }
+.curves polyline { stroke: currentColor; stroke-width: 2 }
+.curves polygon { fill: currentColor; fill-opacity: 0.14 }
+.curves circle { fill: currentColor }
+.curves g line { stroke: currentColor; stroke-dasharray: 2 3 }
+.curves g text { fill: currentColor; font-weight: 600; text-anchor: middle; dominant-baseline: central }
+
 @media (max-width: 56rem) {
-  .layout { grid-template-columns: minmax(0, 1fr); gap: 0.75rem }
+  .layout, .results { grid-template-columns: minmax(0, 1fr); gap: 0.75rem }
   .turn { min-height: 0 }
 }

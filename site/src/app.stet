@@ -1,5 +1,6 @@
 // Forward or Backward: a game about sensing the direction of time.
 import ./play { Play }
+import ./results { Results }
 import ./session
 import ./welcome { Welcome }
 
@@ -10,6 +11,10 @@ view Page() {
         <span class="way-forward">"Forward"</span>" or "<span class="way-backward">"Backward"</span>
       </h1>
     </header>
-    if session.current is some(current) { <Play current={current}/> } else { <Welcome/> }
+    match session.current {
+      none => <Welcome/>
+      some(finished) if session.shows_results => <Results finished={finished}/>
+      some(current) => <Play current={current}/>
+    }
   </div>
 }

@@ -22,7 +22,9 @@ pub view Play(current: Game) {
       <section class="card turn" aria-live="polite">
         if current.answer is some(answer) {
           <Verdict answer={answer}/>
-          <button class="primary large" autofocus on.click={session.move_on()}>"Next clip"</button>
+          <button class="primary large" autofocus on.click={session.move_on()}>
+            if current.is_over() { "See your results" } else { "Next clip" }
+          </button>
         } else {
           <Question number={current.card.answers.size + 1}/>
         }

@@ -6,6 +6,7 @@ import ./projector
 
 // This is none on the first screen.
 pub var current: Game? = none
+pub var shows_results = false
 
 pub live can_call = @current is some(game) and game.answer is none and not projector.is_leading_in
 
@@ -13,6 +14,7 @@ pub live can_call = @current is some(game) and game.answer is none and not proje
 pub fn start() {
   linked = if @current is none { router.query("ledge")?.to_int() } else { none }
   @current = Game(linked else Random.below(1_000_000))
+  @shows_results = false
   projector.introduce()
 }
 
@@ -23,9 +25,14 @@ pub fn call(direction: Direction) {
   }
 }
 
+// Goes on from a clip that's been called, to the next one or to the results.
 pub fn move_on() {
-  if edit @current is some(game) and game.answer is not none and not game.is_over() {
-    game.advance()
-    projector.introduce()
+  if edit @current is some(game) and game.answer is not none {
+    if game.is_over() {
+      @shows_results = true
+    } else {
+      game.advance()
+      projector.introduce()
+    }
   }
 }

@@ -1,6 +1,6 @@
 // What the page tests share.
 import test_tabs { BrowserTab, open_blank_tab, wait }
-import ./clip { Direction }
+import ./clip { Direction, favored }
 import ./game { Game }
 
 // Starts a game on a ledge that's always the same, and waits until its first clip can be called.
@@ -34,4 +34,23 @@ pub fn advance_both(tab: BrowserTab, edit twin: Game) {
   tab.click("Next clip")
   twin.advance()
   wait_for_lead_in()
+}
+
+// Plays to the results, following the evidence of each clip that has at least this many bits, and
+// going against the rest. Returns the test's own copy of the game.
+pub fn finish_game(tab: BrowserTab, ledge: Int, senses: Int) -> Game {
+  var twin = Game(ledge)
+  loop {
+    best = favored(twin.clip.evidence()) else Direction.forward
+    call_both(
+      tab,
+      edit twin,
+      if twin.clip.evidence().abs() >= senses { best } else { best.opposite() },
+    )
+    if twin.is_over() { break }
+    advance_both(tab, edit twin)
+  }
+
+  tab.click("See your results")
+  twin
 }

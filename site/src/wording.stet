@@ -4,6 +4,11 @@ import ./scorecard { Answer, Outcome }
 
 pub fn bits(count: Int) -> Text { count.with_noun("bit", "bits") }
 
+// An estimate, with no more digits than it deserves.
+pub fn rough(figure: F64) -> Text {
+  figure.to_fixed(if figure < 9.95 { 1 } else { 0 })
+}
+
 pub fn signed(number: Int) -> Text {
   if number > 0 { "+{number}" } else if number < 0 { "−{-number}" } else { "0" }
 }

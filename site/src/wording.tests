@@ -21,3 +21,7 @@ test "the account of a clip adds its fall to its drift" {
     .ends_with("2 steps and drifted 2 hops with the current, which makes no evidence.")
   expect account(0, 0).starts_with("On balance, the grains climbed as far as they fell,")
 }
+
+test "an estimate has a decimal only while it's under ten" {
+  expect [1.585, 9.94, 9.96, 26.5001].map(rough) == ["1.6", "9.9", "10", "27"]
+}

@@ -1,0 +1,49 @@
+// The last screen: how little evidence the player needs, beside the ideal observer.
+import ./curves { Curves }
+import ./game { Game }
+import ./play { Scores }
+import ./session
+import ./threshold { Estimate }
+import ./trail { Trail }
+import ./wording { rough }
+
+pub view Results(finished: Game) {
+  live estimate = threshold.estimate(finished.card)
+
+  <main class="results">
+    <section class="panel finding">
+      if @estimate is some(found) { <Finding estimate={found}/> } else { <NoFinding/> }
+      <Scores card={finished.card}/>
+      <div class="row">
+        <button class="primary large" on.click={session.start()}>"Play again"</button>
+      </div>
+    </section>
+    <section class="card"><Curves estimate={@estimate}/></section>
+    <section class="card"><Trail answers={finished.answers()}/></section>
+  </main>
+}
+
+view Finding(estimate: Estimate) {
+  live bits = estimate.likeliest.threshold()
+
+  <h2 tabindex="-1" autofocus>
+    "You sense time's direction at about "<strong class="player">"{rough(@bits)} bits"</strong>"."
+  </h2>
+  <p>
+    "With that much evidence, you're right three times in four. It's as much as one grain gives by "
+    "falling {rough(@bits / 2.0)} times its own height. The ideal observer, who knows the chance "
+    "of every hop, needs {rough(threshold.ideal_threshold)} bits."
+  </p>
+  <p class="muted range">
+    "One game gives only a rough figure. Yours is probably between "
+    "{rough(estimate.keenest.threshold())} and {rough(estimate.dullest.threshold())} bits."
+  </p>
+}
+
+view NoFinding() {
+  <h2 tabindex="-1" autofocus>"Time's direction got away from you."</h2>
+  <p>
+    "Your calls were too near to guesses to say how much evidence you need. Next time, watch for "
+    "the longest hop in each clip. If it's a fall, the clip is very likely running forward."
+  </p>
+}
