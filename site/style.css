@@ -4,6 +4,7 @@
 
 :root {
   --radius: 10px;
+  --surface: #111827;
   --font-heading: "Iowan Old Style", "Palatino Linotype", Palatino, Charter, Georgia, serif;
 
   /* Evidence for forward is amber wherever it's shown, and evidence for backward is violet. */
@@ -17,6 +18,11 @@ body {
 }
 
 .page {
+  --background: var(--surface);
+  --card: var(--surface);
+  --popover: var(--surface);
+  --muted: #1f2940;
+
   display: grid;
   gap: 1.25rem;
   max-width: 84rem;
@@ -44,7 +50,7 @@ h2, h3, p { margin: 0 }
   overflow: hidden;
   border: 1px solid #ffffff1c;
   border-radius: 14px;
-  background: #111827;
+  background: var(--surface);
   box-shadow: 0 1.5rem 4rem #0008;
 }
 
@@ -84,7 +90,7 @@ h2, h3, p { margin: 0 }
 .scrubber line { vector-effect: non-scaling-stroke }
 .scrubber .zero { stroke: #64748b }
 .scrubber .playhead { stroke: white; stroke-width: 2 }
-.scrubber .unplayed { fill: #111827; fill-opacity: 0.7 }
+.scrubber .unplayed { fill: var(--surface); fill-opacity: 0.7 }
 
 .so-far { display: grid; width: 4.25rem; line-height: 1.2; text-align: center }
 .so-far strong { font-size: 1.35rem; font-variant-numeric: tabular-nums }
@@ -100,7 +106,7 @@ h2, h3, p { margin: 0 }
 .outcome-lucky, .outcome-fooled { --outcome: #7cc8f0 }
 .outcome-blank { --outcome: #aab3c2 }
 
-.page .card { border: 1px solid #ffffff1c; border-radius: 14px; background: #111827; padding: 1.25rem }
+.page .card { border: 1px solid #ffffff1c; border-radius: 14px; background: var(--surface); padding: 1.25rem }
 .eyebrow { color: var(--muted-foreground); font-size: 0.75rem; letter-spacing: 0.08em; text-transform: uppercase }
 button.large { min-height: 3rem; font-size: 1.05rem }
 
@@ -153,7 +159,7 @@ button.large { min-height: 3rem; font-size: 1.05rem }
 .trail polyline { stroke: #ffffff40 }
 
 /* A call that was true is a solid dot and any other is a ring, so color isn't the only sign. */
-.dot { fill: var(--inside, #111827); stroke: var(--outcome); stroke-width: 1.6 }
+.dot { fill: var(--inside, var(--surface)); stroke: var(--outcome); stroke-width: 1.6 }
 .outcome-right, .outcome-lucky { --inside: var(--outcome) }
 
 .legend { display: flex; flex-wrap: wrap; gap: 0.2rem 0.9rem; min-height: 1.2rem; margin: 0; padding: 0; list-style: none }
@@ -169,7 +175,7 @@ button.large { min-height: 3rem; font-size: 1.05rem }
 }
 
 /* The results. */
-.results { display: grid; grid-template-columns: repeat(2, minmax(0, 1fr)); gap: 1.5rem 2rem; align-items: start }
+.results { display: grid; grid-template-columns: repeat(2, minmax(0, 1fr)); gap: 1.5rem 2rem }
 
 .finding { align-self: center; gap: 1.1rem }
 .finding h2 { font-size: clamp(1.9rem, 4vw, 2.9rem); outline: none }
@@ -187,6 +193,16 @@ button.large { min-height: 3rem; font-size: 1.05rem }
 .curves circle { fill: currentColor }
 .curves g line { stroke: currentColor; stroke-dasharray: 2 3 }
 .curves g text { fill: currentColor; font-weight: 600; text-anchor: middle; dominant-baseline: central }
+
+.results .card { min-width: 0 }
+.results .card:has(.history) { padding: 0.5rem 0.75rem }
+.results .history { max-height: 19.6rem; margin: 0 }
+.result { color: var(--outcome) }
+
+/* The clip is as large as the window's height allows. */
+dialog.rewatch { width: min(100vw - 1rem, (100dvh - 16rem) * 1.6 + 2rem, 60rem); min-width: 20rem; max-width: none; padding: 1rem }
+dialog header { display: flex; align-items: center; justify-content: space-between; margin-bottom: 0.75rem }
+dialog h2 { font-size: 1.5rem }
 
 @media (max-width: 56rem) {
   .layout, .results { grid-template-columns: minmax(0, 1fr); gap: 0.75rem }

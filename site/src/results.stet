@@ -1,6 +1,7 @@
 // The last screen: how little evidence the player needs, beside the ideal observer.
 import ./curves { Curves }
 import ./game { Game }
+import ./history { History }
 import ./play { Scores }
 import ./session
 import ./threshold { Estimate }
@@ -20,6 +21,7 @@ pub view Results(finished: Game) {
     </section>
     <section class="card"><Curves estimate={@estimate}/></section>
     <section class="card"><Trail answers={finished.answers()}/></section>
+    <section class="card"><History rounds={finished.rounds}/></section>
   </main>
 }
 

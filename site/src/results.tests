@@ -1,4 +1,4 @@
-import test_tabs { css }
+import test_tabs { css, role }
 import ./visit { finish_game, start_game }
 
 with test_tabs
@@ -37,4 +37,26 @@ test "someone who is always wrong gets a hint, and no threshold" {
   expect tab.texts(css("h2")) == ["Time's direction got away from you."]
   expect tab.texts(css(".curves g text")) == ["1.6"]
   expect tab.texts(css(".scores dd")) == ["0 of 20", "20 of 20"]
+}
+
+test "every clip is listed, and can be watched again after the list is sorted" {
+  set_time_limit(180s)
+  tab = start_game(2)
+  twin = finish_game(tab, 2, 1)
+  (first, second) = (twin.rounds[0].clip, twin.rounds[1].clip)
+  way = first.direction.label
+  rows = tab.texts(css(".history tbody tr"))
+  expect rows[0] == "1 {first.filmed.evidence()} Right {way} {way}"
+  expect rows.any(row => row.contains(" 0 Not counted "))
+
+  tab.click("Watch clip 1")
+  tab.click("Reverse it")
+  tab.click("Close")
+  tab.click(role(:button, "Bits"))
+  tab.click(role(:button, "Bits"))
+  tab.click("Watch clip 2")
+  expect tab.is_visible("Running {second.direction.name}")
+  expect tab.has_text(css("dialog"), "which makes {second.filmed.evidence()} bits")
+  tab.press("escape")
+  expect tab.count(css("dialog")) == 0
 }
