@@ -204,6 +204,25 @@ dialog.rewatch { width: min(100vw - 1rem, (100dvh - 16rem) * 1.6 + 2rem, 60rem);
 dialog header { display: flex; align-items: center; justify-content: space-between; margin-bottom: 0.75rem }
 dialog h2 { font-size: 1.5rem }
 
+/* How it works. */
+dialog.help { width: min(100vw - 1rem, 40rem); max-width: none }
+.help p { margin-block: 0.75rem; color: #ced5e1; line-height: 1.55 }
+
+.examples { display: grid; grid-template-columns: repeat(3, 1fr); gap: 0.75rem }
+.examples figure { margin: 0 }
+.examples figcaption { font-size: 0.8rem }
+.examples svg { width: 100%; border-radius: 10px; background: #12394b }
+.examples circle { fill: #9c7356 }
+.examples .hopper { fill: #f0d9a0 }
+.examples .ghost-grain { fill: none; stroke: #f0d9a0; stroke-dasharray: 2 2 }
+.examples path { fill: none; stroke: currentColor; stroke-width: 2; stroke-linecap: round }
+.examples .current { stroke: #aaebf566 }
+.examples text { fill: currentColor; font-size: 16px; font-weight: 600; text-anchor: middle }
+
+@media (hover: none) and (pointer: coarse) {
+  .calls kbd, .help .shortcuts { display: none }
+}
+
 @media (max-width: 56rem) {
   .layout, .results { grid-template-columns: minmax(0, 1fr); gap: 0.75rem }
   .turn { min-height: 0 }

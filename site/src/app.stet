@@ -1,15 +1,18 @@
 // Forward or Backward: a game about sensing the direction of time.
+import ./help { Help }
+import ./keys
 import ./play { Play }
 import ./results { Results }
 import ./session
 import ./welcome { Welcome }
 
 view Page() {
-  <div class="page dark">
+  <div class="page dark" on.keydown={keys.press(event)}>
     <header class="masthead">
       <h1>
         <span class="way-forward">"Forward"</span>" or "<span class="way-backward">"Backward"</span>
       </h1>
+      <Help/>
     </header>
     match session.current {
       none => <Welcome/>

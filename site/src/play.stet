@@ -1,6 +1,7 @@
 // The screen on which a clip is watched and called.
 import icons { Icon }
-import ./clip { Clip }
+import widgets/shortcuts
+import ./clip { Clip, Direction }
 import ./film
 import ./game { Game }
 import ./projector
@@ -62,16 +63,25 @@ view Question(number: Int) {
   <p class="eyebrow">"Clip {number} of {game.length}"</p>
   <h2>"Which way is time running?"</h2>
   <div class="calls">
-    <button class="way-backward" disabled={not session.can_call} on.click={session.call(:backward)}>
-      <Icon name={icons.rewind}/>"Backward"
-    </button>
-    <button class="way-forward" disabled={not session.can_call} on.click={session.call(:forward)}>
-      <Icon name={icons.fast_forward}/>"Forward"
-    </button>
+    <CallButton direction={:backward} keys="left"><Icon name={icons.rewind}/></CallButton>
+    <CallButton direction={:forward} keys="right"><Icon name={icons.fast_forward}/></CallButton>
   </div>
   <p class="muted hint">
     "Grains would rather fall than climb, and they drift with the current (›)."
   </p>
+}
+
+view CallButton(direction: Direction, keys: shortcuts.Keys, children: view()) {
+  <button
+    class="way-{direction.name}"
+    aria-label={direction.label}
+    disabled={not session.can_call}
+    on.click={session.call(direction)}
+  >
+    children()
+    {direction.label}
+    <shortcuts.KeyCaps keys={keys}/>
+  </button>
 }
 
 pub view Scores(card: Scorecard) {

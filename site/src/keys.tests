@@ -1,0 +1,42 @@
+import test_tabs { css, wait }
+import ./visit { ledge_opening, start_game, wait_for_lead_in }
+
+with test_tabs
+
+test "a game can be played from the keyboard" {
+  tab = start_game(ledge_opening(:backward))
+  wait(1s)
+  tab.press("r")
+  expect tab.value(css("progress")) == "0"
+  tab.press("left")
+  expect tab.is_visible("It ran backward, as you said.")
+  tab.press("enter")
+  wait_for_lead_in()
+  tab.press("right")
+  tab.press("n")
+  expect tab.is_visible("Clip 3 of 20")
+}
+
+test "keys can't skip a clip, call it twice, or call it before it has begun" {
+  tab = start_game(ledge_opening(:backward))
+  tab.press("n")
+  expect tab.is_visible("Clip 1 of 20")
+  tab.press("right")
+  tab.press("left")
+  expect tab.is_visible("It ran backward, and you said forward.")
+  for key in ["n", "n", "r", "left"] { tab.press(key) }
+
+  expect tab.is_visible("Clip 2 of 20")
+  expect tab.texts(css(".scores dd")) == ["0 of 1", "1 of 1"]
+}
+
+test "the arrows don't call a clip while the help is open, and do once it's closed" {
+  tab = start_game(7)
+  tab.click("How it works")
+  expect tab.has_text(css("dialog"), "Call it backward")
+  tab.press("left")
+  tab.press("escape")
+  expect tab.is_visible("Clip 1 of 20")
+  tab.press("left")
+  expect tab.count(css(".verdict")) == 1
+}
