@@ -67,7 +67,9 @@ h2, h3, p { margin: 0 }
 .transport .end { margin-inline-start: auto }
 
 /* The bar is gray, since amber would hint at forward. */
-.transport progress { --primary: #cbd5e1; flex: 1; height: 4px }
+.transport progress { flex: 1; height: 4px }
+.transport progress::-webkit-progress-value { background: #cbd5e1; transition: none }
+.transport progress::-moz-progress-bar { background: #cbd5e1 }
 
 .stage figcaption { margin: 0; padding: 0 0.9rem 0.75rem; font-size: 0.875rem; text-align: center }
 

@@ -1,4 +1,5 @@
 // Forward or Backward: a game about sensing the direction of time.
+import widgets/toasts
 import ./help { Help }
 import ./keys
 import ./play { Play }
@@ -19,5 +20,6 @@ view Page() {
       some(finished) if session.shows_results => <Results finished={finished}/>
       some(current) => <Play current={current}/>
     }
+    <toasts.ToastList/>
   </div>
 }

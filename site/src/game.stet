@@ -16,6 +16,8 @@ const warm_up = 5
 pub data Round { clip: Frozen<Clip>, answer: Answer }
 
 pub type Game {
+  // The same ledge and the same calls always give the same clips.
+  pub readonly ledge: Int,
   rng: Rng,
   pub readonly clip: Frozen<Clip>,
   // This is none until the player has called the clip.
@@ -26,11 +28,11 @@ pub type Game {
   claim @card.answers.size <= length
   claim if @answer is none { @card.answers.size < length }
 
-pub fn Game.new(seed: Int) -> Game {
-  var rng = random.new(seed)
+pub fn Game.new(ledge: Int) -> Game {
+  var rng = random.new(ledge)
   bed = crumbling_ledge(edit rng)
   first = film(bed, scorecard.strongest, edit rng)
-  Game { rng, clip: first }
+  Game { ledge, rng, clip: first }
 }
 
 pub fn Game.is_over(self) -> Bool { @card.answers.size == length }

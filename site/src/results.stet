@@ -4,8 +4,10 @@ import ./game { Game }
 import ./history { History }
 import ./play { Scores }
 import ./session
+import ./share { ShareButton }
 import ./threshold { Estimate }
 import ./trail { Trail }
+import ./welcome { Best }
 import ./wording { rough }
 
 pub view Results(finished: Game) {
@@ -17,7 +19,9 @@ pub view Results(finished: Game) {
       <Scores card={finished.card}/>
       <div class="row">
         <button class="primary large" on.click={session.start()}>"Play again"</button>
+        <ShareButton finished={finished}/>
       </div>
+      <Best/>
     </section>
     <section class="card"><Curves estimate={@estimate}/></section>
     <section class="card"><Trail answers={finished.answers()}/></section>

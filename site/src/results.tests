@@ -25,9 +25,17 @@ test "a game ends with the player's threshold and both scores, and another can b
   expect tab.texts(css(".scores dd")) == ["{right} of 20", "{sound} of 20"]
   expect tab.count(css(".dot")) == twin.rounds.size
 
+  tab.click("Challenge a friend")
+  expect tab.is_visible("Copied, with a link to the same ledge.")
+  copied = tab.copied() else ""
+  expect copied.contains("at about {bits.to_fixed(1)} bits.") and copied.ends_with("/?ledge=7")
+
   tab.click("Play again")
   expect tab.is_visible("Clip 1 of 20")
   expect tab.texts(css(".scores dd")) == ["0 of 0", "0 of 0"]
+
+  tab.reload()
+  expect tab.texts(css(".best")) == ["Your best, after 1 game, is {bits.to_fixed(1)} bits."]
 }
 
 test "someone who is always wrong gets a hint, and no threshold" {
@@ -37,6 +45,7 @@ test "someone who is always wrong gets a hint, and no threshold" {
   expect tab.texts(css("h2")) == ["Time's direction got away from you."]
   expect tab.texts(css(".curves g text")) == ["1.6"]
   expect tab.texts(css(".scores dd")) == ["0 of 20", "20 of 20"]
+  expect tab.count(css(".best")) == 0
 }
 
 test "every clip is listed, and can be watched again after the list is sorted" {

@@ -1,12 +1,18 @@
 // The game that's being played, and all that the player can do to it.
 import router
+import storage
 import ./clip { Direction }
 import ./game { Game }
 import ./projector
+import ./records { Records }
+import ./threshold
 
 // This is none on the first screen.
 pub var current: Game? = none
 pub var shows_results = false
+
+live saved = storage.slot("records", Records {})
+pub live records = @saved.value
 
 pub live can_call = @current is some(game) and game.answer is none and not projector.is_leading_in
 
@@ -19,10 +25,15 @@ pub fn start() {
 }
 
 pub fn call(direction: Direction) {
-  if @can_call and edit @current is some(game) {
-    game.call(direction)
-    projector.play_from_start()
-  }
+  if not @can_call { return }
+  if edit @current is some(game) { game.call(direction) }
+  if @current is some(game) and game.is_over() { remember(game) }
+  projector.play_from_start()
+}
+
+fn remember(finished: Game) {
+  bits = threshold.estimate(finished.card)?.likeliest.threshold()
+  @saved.change(it => it.add(bits))
 }
 
 // Goes on from a clip that's been called, to the next one or to the results.

@@ -2,6 +2,7 @@
 import ./game
 import ./session
 import ./waterfall { Waterfall }
+import ./wording
 
 pub view Welcome() {
   <main class="layout">
@@ -18,6 +19,15 @@ pub view Welcome() {
       </p>
       <button class="primary large" autofocus on.click={session.start()}>"Start"</button>
       <p class="muted">"There are {game.length} clips, and it takes about three minutes."</p>
+      <Best/>
     </section>
   </main>
+}
+
+pub view Best() {
+  if session.records.best is some(bits) {
+    <p class="muted best">
+      "Your best, after {session.records.games.with_noun("game", "games")}, is {wording.rough(bits)} bits."
+    </p>
+  }
 }
