@@ -25,7 +25,9 @@ body {
 
   display: grid;
   gap: 1.25rem;
-  max-width: 84rem;
+
+  /* The page is as wide as it can be while a clip and its controls still fit the window's height. */
+  max-width: clamp(60rem, (100dvh - 13rem) * 1.6 + 29rem, 100rem);
   margin-inline: auto;
   padding: 1.25rem clamp(0.75rem, 3vw, 2rem) 3rem;
   background: none;
@@ -42,7 +44,7 @@ h2, h3, p { margin: 0 }
   align-items: start;
 }
 
-.panel { display: grid; gap: 1rem }
+.panel { position: relative; display: grid; gap: 1rem }
 
 .stage {
   position: relative;
@@ -226,6 +228,14 @@ dialog.help { width: min(100vw - 1rem, 40rem); max-width: none }
 }
 
 @media (max-width: 56rem) {
+  .page { gap: 0.6rem; padding-top: 0.6rem }
   .layout, .results { grid-template-columns: minmax(0, 1fr); gap: 0.75rem }
   .turn { min-height: 0 }
+  .turn h2, .verdict h2 { font-size: 1.45rem }
+  .curves text { font-size: 13px }
+}
+
+/* A phone on its side has room for two columns, but not for one above the other. */
+@media (max-width: 56rem) and (orientation: landscape) {
+  .layout { grid-template-columns: minmax(0, 1fr) 19rem }
 }

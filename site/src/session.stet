@@ -22,6 +22,7 @@ pub fn start() {
   @current = Game(linked else Random.below(1_000_000))
   @shows_results = false
   projector.introduce()
+  scroll_to_top()
 }
 
 pub fn call(direction: Direction) {
@@ -45,5 +46,10 @@ pub fn move_on() {
       game.advance()
       projector.introduce()
     }
+
+    scroll_to_top()
   }
 }
+
+// On a phone, the button that was pressed may be far below where the clip will play.
+fn scroll_to_top() { Window.scroll("html", 0, 0) }

@@ -48,7 +48,7 @@ pub view Waterfall() {
       on.mount={await animate(element)}
     ></canvas>
     <div class="transport">
-      <span class="muted">"From here, it's easy to tell."</span>
+      <span class="muted wide-only">"From here, it's easy to tell."</span>
       <div class="segmented end" role="group" aria-label="Run the waterfall">
         <button aria-pressed={@running == :backward} on.click={@running = :backward}>
           <Icon name={icons.rewind}/>"Backward"

@@ -17,7 +17,7 @@ pub view Welcome() {
         "You'll see short clips, each played forward or backward. Call them well and they get "
         "fainter, until you find how little change you need to sense time's direction."
       </p>
-      <button class="primary large" autofocus on.click={session.start()}>"Start"</button>
+      <button class="primary large" on.click={session.start()}>"Start"</button>
       <p class="muted">"There are {game.length} clips, and it takes about three minutes."</p>
       <Best/>
     </section>

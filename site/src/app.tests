@@ -1,0 +1,45 @@
+import test_tabs { css, open_blank_tab, open_tab, wait }
+import ./visit { start_game }
+
+with test_tabs
+
+test "random clicks and keys never break the page" {
+  set_time_limit(180s)
+  tab = start_game(7)
+  tab.set_frame_rate(4)
+  tab.run_random_steps(60)
+  expect tab.is_visible("Forward or Backward")
+}
+
+test "a link with a mangled ledge still starts a game" {
+  tab = open_tab("/?ledge={each("waterfall", "-5", "99999999999999999999999")}")
+  tab.click("Start")
+  expect tab.is_visible("Clip 1 of 20")
+}
+
+test "a clip waits while its tab is hidden" {
+  tab = start_game(7)
+  tab.hide()
+  wait(1m)
+  tab.show()
+  wait(200ms)
+  expect (tab.value(css("progress")).to_int() else 210) < 60
+}
+
+test "the clip and both calls are on the screen together, on a phone or a laptop" {
+  (width, height) = each((360, 640), (844, 390), (1280, 600))
+  tab = open_blank_tab()
+  tab.set_frame_rate(10)
+  tab.resize(width, height)
+  tab.visit("/")
+  expect not tab.overflows_horizontally(css("html"))
+  tab.click("Start")
+  wait(2s)
+  for target in [css("canvas"), "Backward", "Forward"] {
+    box = tab.bounding_box(target)
+    expect box.y >= 0.0 and box.y + box.height <= F64(height)
+  }
+
+  tab.click("Forward")
+  expect not tab.overflows_horizontally(css("html"))
+}
