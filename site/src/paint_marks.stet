@@ -13,26 +13,44 @@ pub fn paint_marks(pen: CanvasRenderingContext2D, entries: [Entry], second: F64,
   pen.save()
   pen.reset_transform()
   begun = entries.filter(entry => entry.flight.progress(second) > 0.0)
-  for entry in begun { paint_trail(pen, entry, second, camera) }
+  paint_trails(pen, begun, second, camera)
+  paint_figures(pen, begun, second, camera)
+  pen.restore()
+}
 
-  // Where two figures would overlap, the newer one is shown.
+// Where two figures would overlap, the newer one is shown.
+fn paint_figures(pen: CanvasRenderingContext2D, entries: [Entry], second: F64, camera: Camera) {
   var taken = List<Point>()
-  for entry in reverse begun {
+  for entry in reverse entries {
     at = figure_place(entry, camera)
     is_crowded = taken.any(other => (other.x - at.x).abs() < 90.0 and (other.y - at.y).abs() < 56.0)
     if is_crowded or second >= entry.flight.middle + figure_seconds { continue }
     paint_figure(pen, entry.evidence, at)
     taken.push(at)
   }
-
-  pen.restore()
 }
 
 fn color_of(evidence: Int) -> Str {
   if evidence > 0 { "#ffc46b" } else if evidence < 0 { "#b9a5ff" } else { "#cbd5e1" }
 }
 
-fn paint_trail(pen: CanvasRenderingContext2D, entry: Entry, second: F64, camera: Camera) {
+// A dark edge keeps an amber trail clear of amber grains. All the edges go down first, so that none
+// cuts into another trail.
+fn paint_trails(pen: CanvasRenderingContext2D, entries: [Entry], second: F64, camera: Camera) {
+  pen.line_cap = :round
+  pen.line_join = :round
+  pen.stroke_style = "rgb(11 16 27 / 0.7)"
+  pen.line_width = 11
+  for entry in entries { stroke_trail(pen, entry, second, camera) }
+
+  pen.line_width = 5
+  for entry in entries {
+    pen.stroke_style = color_of(entry.evidence)
+    stroke_trail(pen, entry, second, camera)
+  }
+}
+
+fn stroke_trail(pen: CanvasRenderingContext2D, entry: Entry, second: F64, camera: Camera) {
   progress = entry.flight.progress(second)
   pen.begin_path()
   for step in 0..=trail_steps {
@@ -41,15 +59,6 @@ fn paint_trail(pen: CanvasRenderingContext2D, entry: Entry, second: F64, camera:
   }
 
   trace_arrowhead(pen, entry, progress, camera)
-  pen.line_cap = :round
-  pen.line_join = :round
-
-  // A dark edge keeps an amber trail clear of amber grains.
-  pen.stroke_style = "rgb(11 16 27 / 0.7)"
-  pen.line_width = 11
-  pen.stroke()
-  pen.stroke_style = color_of(entry.evidence)
-  pen.line_width = 5
   pen.stroke()
 }
 

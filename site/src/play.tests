@@ -81,3 +81,18 @@ test "a miss on a clip with no evidence costs nothing, and the clip isn't one of
   tab.click("Next clip")
   expect tab.texts(css(".eyebrow")) == heading
 }
+
+test "on a fluke, the ideal observer is wrong too, and its odds are shown" {
+  set_time_limit(120s)
+  tab = start_game(7)
+  var twin = Game(7)
+  while twin.clip.filmed.evidence() >= 0 {
+    call_both(tab, edit twin, twin.clip.direction)
+    advance_both(tab, edit twin)
+  }
+
+  (misleading, bits) = (twin.clip.direction.opposite(), -twin.clip.filmed.evidence())
+  tab.click(misleading.label)
+  expect tab.texts(css(".verdict h2")) == ["A fluke."]
+  expect tab.texts(css(".verdict dd"))[2..] == [misleading.label, "Odds: {1 << bits} to 1"]
+}

@@ -18,6 +18,10 @@ test "a game ends with the player's threshold and both scores, and another can b
   expect tab.has_text(css(".range"), range)
   expect tab.texts(css(".curves g text")) == ["1.6", bits.to_fixed(1)]
 
+  line = tab.attribute(css(".player polyline"), "points") else ""
+  at_four_bits = (410.0 - 400.0 * found.likeliest.accuracy(4.0)).round_to(1)
+  expect line.contains(" 156,{at_four_bits} ")
+
   counted = twin.rounds.filter(round => round.clip.filmed.evidence() != 0)
   right = counted.count(round => round.answer.call == round.clip.direction)
   sound = counted.count(round => round.clip.filmed.evidence() > 0)
@@ -41,10 +45,13 @@ test "a game ends with the player's threshold and both scores, and another can b
 test "someone who is always wrong gets a hint, and no threshold" {
   set_time_limit(180s)
   tab = start_game(7)
-  _ = finish_game(tab, 7, 1000)
+  twin = finish_game(tab, 7, 1000)
   expect tab.texts(css("h2")) == ["Time's direction got away from you."]
   expect tab.texts(css(".curves g text")) == ["1.6"]
   expect tab.texts(css(".scores dd")) == ["0 of 20", "20 of 20"]
+  truth = twin.rounds[0].clip.direction
+  expect tab.texts(css(".history tbody tr"))[0]
+    .ends_with("Wrong {truth.label} {truth.opposite().label}")
   expect tab.count(css(".best")) == 0
 }
 

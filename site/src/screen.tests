@@ -3,6 +3,7 @@ import ./bed { Bed, spot }
 import ./camera { Camera }
 import ./clip { Direction }
 import ./game { Game }
+import ./ledger { Ledger }
 import ./motion { Point }
 import ./visit { ledge_opening, start_game }
 
@@ -53,4 +54,24 @@ test "the last picture of a backward clip is the first of the same clip run forw
   tab.click("Reverse it")
   tab.type("Frame", "0")
   expect colors_at(tab, grid) == last
+}
+
+// Where the soft edges of two trails overlap, the browser's rounding can be off by one.
+fn is_near(a: TestColor, b: TestColor) -> Bool {
+  [a.r - b.r, a.g - b.g, a.b - b.b].all(difference => difference.abs() <= 1)
+}
+
+test "once a clip is called, a fall has an amber trail, and a climb a violet one" {
+  set_time_limit(120s)
+  ledge = ledge_opening(:forward)
+  clip = Game(ledge).clip
+  longest = Ledger(clip).entries.max_by(entry => entry.evidence) else panic("there are hops")
+  on_trail = Film(clip).camera.pixel(longest.flight.point(0.5))
+  tab = start_game(ledge)
+  tab.click("Forward")
+  tab.type("Frame", "210")
+  expect is_near(colors_at(tab, [on_trail])[0], TestColor { r: 255, g: 196, b: 107 })
+  tab.click("Reverse it")
+  tab.type("Frame", "210")
+  expect is_near(colors_at(tab, [on_trail])[0], TestColor { r: 185, g: 165, b: 255 })
 }
