@@ -30,7 +30,8 @@ pub fn Camera.shows(self, point: Point, margin: F64) -> Bool {
 const tightest = 13.0
 const breathing_room = 1.6
 
-// The closest view that has all of these points in it, and doesn't stray outside the scene.
+// The closest view that has a whole grain at each of these points in it. It strays outside the
+// scene only as far as they do.
 pub fn close_up(points: [Point]) -> Camera {
   (xs, ys) = (points.map(point => point.x), points.map(point => point.y))
   (some(left), some(right), some(bottom), some(top)) =
@@ -40,9 +41,10 @@ pub fn close_up(points: [Point]) -> Camera {
   upright = (top - bottom + 2.0 * breathing_room) * pixels_wide / pixels_high
   width = max(across, upright).clamp(tightest, wide_shot.width)
   height = width * pixels_high / pixels_wide
+  (leftmost, rightmost) = (min(0.0, left - 0.6), max(wide_shot.width, right + 0.6))
   Camera {
-    left: ((left + right - width) / 2.0).clamp(0.0, wide_shot.width - width),
-    bottom: max((bottom + top - height) / 2.0, wide_shot.bottom),
+    left: ((left + right - width) / 2.0).clamp(leftmost, rightmost - width),
+    bottom: max((bottom + top - height) / 2.0, min(wide_shot.bottom, bottom - 0.6)),
     width,
   }
 }

@@ -34,9 +34,10 @@ test "a film opens on the take's first bed, and closes on its last" {
 }
 
 test "every grain that moves stays in the close-up from first to last" {
-  for filmed in sample_takes() {
-    film = develop(filmed)
-    expect film.frames.all(frame => frame.all(point => film.camera.shows(point, 0.4)))
+  set_time_limit(120s)
+  for round in played(each(0..60), each(1, 30)).rounds {
+    film = develop(round.clip.filmed)
+    expect film.frames.all(frame => frame.all(point => film.camera.shows(point, 0.55)))
     expect film.camera.width < camera.wide_shot.width * 0.6
   }
 }
