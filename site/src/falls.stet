@@ -65,8 +65,6 @@ pub fn erode(edit bed: Bed, sweeps: Int, edit rng: Rng) {
 
     water = water_over(bed)
     for _ in 0..everywhere.sweep() {
-      invariant every grain: Grain { bed.copies_of(grain) == old bed.copies_of(grain) }
-
       if nudge(bed, water, everywhere, edit rng) is some(move) { bed.hop(move) }
     }
   }

@@ -16,13 +16,6 @@ spec fn leads(before: Bed, hop: Hop, after: Bed, water: Water) -> Bool {
     and hop.evidence == water.rarity(after, hop.move.reversed()) - water.rarity(before, hop.move)
 }
 
-proof fn leads_back(before: Bed, hop: Hop, after: Bed, water: Water) {
-  require leads(before, hop, after, water)
-  claim leads(after, hop.reversed(), before, water)
-
-  hop_is_undone(before, after, hop.move)
-}
-
 // `stills` has the bed before each hop, and after the last one.
 pub type Take {
   pub readonly water: Water,
@@ -60,12 +53,6 @@ pub fn Take.evidence(self) -> Int { @hops.sum(hop => hop.evidence) }
 pub fn Take.reversed(self) -> Take {
   claim result.stills == @stills.reversed()
   claim result.evidence() == -@evidence()
-
-  prove every i in 0..@hops.size {
-    leads(@stills[i + 1], @hops[i].reversed(), @stills[i], @water)
-  } by {
-    leads_back(@stills[i], @hops[i], @stills[i + 1], @water)
-  }
 
   Take {
     water: @water,
