@@ -29,7 +29,7 @@ The brief left these open:
 
 - **The ideal observer goes by the hops alone.** It has no view on which end of a clip is the likelier
   start, and it ignores the grains' colors. In a settled pool that would make it overconfident: left
-  to itself, a 2-bit clip points the right way about 53% of the time, and not 80%. So the game asks
+  to itself, a 2-bit clip points the right way little more than half of the time, and not 80%. So the game asks
   for *flukes*, whose evidence points the wrong way, at just the odds that the evidence gives. Every
   clip is still a real run of the simulation.
 - **A fluke is scored by the truth,** for you and the ideal observer alike. But the next clip's
@@ -47,7 +47,7 @@ The brief left these open:
 | No grain appears or vanishes. | Every hop, all erosion and every still of a take keep each grain. Every frame of a film lists the same grains. | That a film's grains are the take's, and that those that move stay in the picture. |
 | Every hop has a possible reverse. | The reverse is allowed, carries the same grain, restores the bed, and takes a finite number of flips. A reversed take is one that the water could have made. | That the simulation makes each hop as often as its flips say. |
 | The evidence comes from the hops' chances. | Each hop's evidence is the flips that its reverse needs, less its own. A clip's evidence is that of the hops as they're shown, and reversing it changes only the sign. | That the evidence is right as often as its odds say, at 1, 2 and 4 bits. |
-| Difficulty is set from the clip's actual evidence. | A call is recorded with its clip's own evidence. The next clip is asked to hold less than that if you followed it, and more if you didn't, within 1 to 200 bits. | That a clip is found with about what was asked. If none is, as when the ledge is too worn for a large collapse, the nearest is used. |
+| Difficulty is set from the clip's actual evidence. | A call is recorded with its clip's own evidence. The evidence wanted next is less than that if you followed it, and more if you didn't, within 1 to 200 bits. | What counts as following it, and that the next clip has about what's wanted, unless it's one of the occasional blanks. If no such take is found, as when the ledge is too worn for a large collapse, the nearest is used. |
 | Clips with no evidence never count against you. | Calling one leaves the scorecard exactly as it was, and no such clip is ever on it. A clip can be called only once. | That the scores and the threshold on the page are that scorecard's. |
 
 The proofs are about calls that return, and say nothing about what's drawn. The threshold's estimate
