@@ -1,5 +1,5 @@
 // A take is a short record of what the grains did, from which the evidence is worked out.
-import ./bed { Bed, Grain, Move, hop_is_undone }
+import ./bed { Bed, Grain, Move }
 import ./water { Water }
 
 // `time` runs from 0 at the start of the take to 1 at its end.
