@@ -1,3 +1,4 @@
+import math
 import random
 
 fn worn_bed(edit rng: Rng) -> Bed {
@@ -36,4 +37,38 @@ test "the evidence points the right way as often as its odds say" {
 
     expect (F64(right) / 400.0).is_near(share, 0.05)
   }
+}
+
+test "nudges are evenly spaced, with as long after the last as before the first" {
+  expect [0, 1, 2, 3].map(nudge => time_of(nudge, 4)) == [0.125, 0.375, 0.625, 0.875]
+}
+
+// These are positive if a take is busier toward its end, and if it waits longer for its first hop
+// than it does after its last. Reversing the take changes the sign of each.
+fn lateness(found: Take) -> F64 { math.sum(found.hops.map(hop => hop.time - 0.5)) }
+
+fn hesitation(found: Take) -> F64 {
+  found.hops[0].time - (1.0 - found.hops[found.hops.size - 1].time)
+}
+
+// How often the sign of a clue would call these takes forward. A tie counts as half.
+fn share_above_zero(clues: [F64]) -> F64 {
+  lead = clues.count(clue => clue > 0.000001) - clues.count(clue => clue < -0.000001)
+  0.5 + 0.5 * F64(lead) / F64(clues.size)
+}
+
+// Guessing would be off by 0.02 or so. Where there's evidence, real hops also come a little early,
+// since grains that have fallen then lie still, and that's worth about 0.03.
+test "the timing of its hops doesn't tell which way a take runs" {
+  set_time_limit(120s)
+  wanted = each(0, 2, 8, 25)
+  var rng = random.new(6), takes = List<Take>()
+  for _ in 0..30 {
+    bed = worn_bed(edit rng)
+    for _ in 0..20 { takes.push(find_take(bed, wanted, edit rng)) }
+  }
+
+  leeway = if wanted == 0 { 0.06 } else { 0.09 }
+  expect share_above_zero(takes.map(lateness)).is_near(0.5, leeway)
+  expect share_above_zero(takes.map(hesitation)).is_near(0.5, leeway)
 }

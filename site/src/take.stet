@@ -25,6 +25,9 @@ pub type Take {
   claim @stills.size == @hops.size + 1
   // Each still follows from the one before by a hop that the water allows.
   claim every i in 0..@hops.size { leads(@stills[i], @hops[i], @stills[i + 1], @water) }
+  // The hops are in the order of their times, which all lie within the take.
+  claim every hop in @hops { 0.0 <= hop.time <= 1.0 }
+  claim every i in 1..@hops.size { @hops[i - 1].time <= @hops[i].time }
   // No grain appears or vanishes.
   claim every still in @stills {
     every grain: Grain { still.copies_of(grain) == @stills[0].copies_of(grain) }
@@ -38,6 +41,12 @@ pub fn Take.closing(self) -> read Bed { @stills[@hops.size] }
 
 pub fn Take.add(edit self, move: Move, time: F64) {
   require @closing().allows(move)
+  proved require 0.0 <= time <= 1.0
+  proved require every hop in @hops { hop.time <= time }
+  claim @water == old @water and @opening() == old @opening()
+  claim @hops.size == old @hops.size + 1
+  claim every i, hop in old @hops { identical(@hops[i], hop) }
+  claim @hops[@hops.size - 1].move == move and @hops[@hops.size - 1].time == time
 
   evidence = @water.evidence(@closing(), move)
   next = @closing().after(move)
@@ -54,9 +63,35 @@ pub fn Take.reversed(self) -> Take {
   claim result.stills == @stills.reversed()
   claim result.evidence() == -@evidence()
 
-  Take {
-    water: @water,
-    stills: @stills.reversed(),
-    hops: @hops.reversed().map(hop => hop.reversed()),
+  // Each hop comes as long after the start as it came before the end.
+  claim every i, hop in result.hops { hop.time == 1.0 - @hops[@hops.size - 1 - i].time }
+
+  hops = @hops.reversed().map(hop => hop.reversed())
+  proof evidence_is_negated(@hops, hops)
+  prove every i in 1..hops.size { hops[i - 1].time <= hops[i].time } by {
+    order_is_reversed(@hops[hops.size - 1 - i].time, @hops[hops.size - i].time)
   }
+
+  stills = @stills.reversed()
+  prove every i, hop in hops { hop.time == 1.0 - @hops[@hops.size - 1 - i].time }
+  prove every hop in hops { 0.0 <= hop.time <= 1.0 }
+  prove every i in 0..hops.size { leads(stills[i], hops[i], stills[i + 1], @water) }
+  prove every still in stills {
+    every grain: Grain { still.copies_of(grain) == stills[0].copies_of(grain) }
+  }
+
+  Take { water: @water, stills, hops }
+}
+
+proof fn evidence_is_negated(hops: [Hop], undoing: [Hop]) {
+  require undoing.size == hops.size
+  require every i, hop in undoing { hop.evidence == -hops[hops.size - 1 - i].evidence }
+  claim undoing.sum(hop => hop.evidence) == -hops.sum(hop => hop.evidence)
+
+  if hops.size > 0 { evidence_is_negated(hops[1..], undoing[..hops.size - 1]) }
+}
+
+proof fn order_is_reversed(earlier: F64, later: F64) {
+  require 0.0 <= earlier <= later <= 1.0
+  claim 1.0 - later <= 1.0 - earlier
 }
