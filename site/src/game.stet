@@ -29,6 +29,9 @@ pub type Game {
   claim if @answer is none { @card.answers.size < length }
 
 pub fn Game.new(ledge: Int) -> Game {
+  claim is_fairly_filmed(result.clip)
+  claim before toss(_) { scout.find_take returned _ }
+
   var rng = random.new(ledge)
   bed = crumbling_ledge(edit rng)
   first = film(bed, scorecard.strongest, edit rng)
@@ -41,6 +44,8 @@ pub fn Game.is_over(self) -> Bool { @card.answers.size == length }
 pub fn Game.answers(self) -> List<Answer> { @rounds.map(round => round.answer) }
 
 pub fn Game.call(edit self, call: Direction) {
+  claim identical(@clip, old @clip)
+
   // A clip can be called only once.
   claim if old @answer is not none { identical(self, old self) }
 
@@ -66,8 +71,10 @@ pub fn Game.advance(edit self) {
   claim if old @answer is none or old @is_over() {
     identical(self, old self)
   } else {
-    @answer is none
+    @answer is none and is_fairly_filmed(@clip)
   }
+
+  claim before toss(_) { scout.find_take returned _ }
 
   last = @answer else return
   if @is_over() { return }
@@ -79,10 +86,23 @@ pub fn Game.advance(edit self) {
   @answer = none
 }
 
-// The coin is flipped after the take is chosen, so nothing about the take can depend on it.
+// The coin is tossed after the take is chosen, so nothing about the take can depend on it.
 fn film(bed: Bed, wanted: Size, edit rng: Rng) -> Frozen<Clip> {
   filmed = scout.find_take(bed, wanted, edit rng)
-  Frozen.of(Clip { filmed, direction: if rng.below(2) == 0 { :forward } else { :backward } })
+  Frozen.of(Clip { filmed, direction: toss(edit rng) })
+}
+
+// It's told nothing about the take, so it can't depend on that either.
+fn toss(edit rng: Rng) -> Direction {
+  if rng.below(2) == 0 { :forward } else { :backward }
+}
+
+// Whether one take was found and one coin was tossed, and the clip is just those two.
+spec fn is_fairly_filmed(clip: Clip) -> Bool {
+  scout.find_take.calls.size == 1
+    and toss.calls.size == 1
+    and (any scout.find_take returned found { identical(clip.filmed, found) })
+    and (any toss returned way { clip.direction == way })
 }
 
 // The first clip should be an obvious one, so this waits for a tall column to start giving way.

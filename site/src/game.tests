@@ -64,3 +64,28 @@ test "every clip of a game has the grains that the ledge began with" {
     expect round.clip.shown().closing().columns.flat_map(column => column).sorted() == grains
   }
 }
+
+// Whether a share is within three and a half standard errors of a half.
+fn is_about_half(flags: [Bool]) -> Bool {
+  F64(2 * flags.count(it => it) - flags.size).abs() <= 3.5 * F64(flags.size).sqrt()
+}
+
+test "every kind of clip runs backward about half the time, whatever came before it" {
+  set_time_limit(120s)
+  games = List.filled_by(60, seed => played(seed, 1 + seed % 5).rounds)
+  clips = games.flat_map(rounds => rounds.map(round => round.clip))
+  kinds = [
+    clips.filter(clip => clip.filmed.evidence() < 0),
+    clips.filter(clip => clip.filmed.evidence() == 0),
+    clips.filter(clip => 1 <= clip.filmed.evidence() <= 6),
+    clips.filter(clip => clip.filmed.evidence() > 6),
+    games.map(rounds => rounds[0].clip),
+  ]
+  for kind in kinds {
+    expect kind.size >= 60 and is_about_half(kind.map(clip => clip.direction == :backward))
+  }
+
+  expect is_about_half(
+    List.filled_by(clips.size - 1, i => clips[i].direction == clips[i + 1].direction)
+  )
+}
