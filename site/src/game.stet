@@ -3,6 +3,7 @@ import random { Rng }
 import ./bed { Bed }
 import ./clip { Clip, Direction }
 import ./falls
+import ./film { Film }
 import ./scorecard { Answer, Scorecard }
 import ./scout
 
@@ -19,7 +20,8 @@ pub type Game {
   // The same ledge and the same calls always give the same clips.
   pub readonly ledge: Int,
   rng: Rng,
-  pub readonly clip: Frozen<Clip>,
+  // This is private, so that the page can't show its direction or its evidence before the call.
+  clip: Frozen<Clip>,
   // This is none until the player has called the clip.
   pub readonly answer: Answer? = none,
   pub readonly rounds: List<Round> = [],
@@ -39,6 +41,21 @@ pub fn Game.new(ledge: Int) -> Game {
 }
 
 pub fn Game.is_over(self) -> Bool { @card.answers.size == length }
+
+// All that the page may know about a clip that's still to be called.
+pub fn Game.footage(self) -> Film {
+  claim if Film(@clip) returns shown { identical(result, shown) }
+
+  Film(@clip)
+}
+
+// The clip itself, once it's been called.
+pub fn Game.revealed(self) -> Frozen<Clip>? {
+  claim (result is none) == (@answer is none)
+  claim if result is some(called) { identical(called, @clip) }
+
+  if @answer is none { none } else { @clip }
+}
 
 // Every answer so far, including those that didn't count.
 pub fn Game.answers(self) -> List<Answer> { @rounds.map(round => round.answer) }

@@ -1,5 +1,8 @@
 import ./clip { favored }
 
+// Only a test may look at a clip before it's called.
+pub fn peek(game: Game) -> Frozen<Clip> { game.clip }
+
 // Plays a whole game, following the evidence of each clip that has at least this many bits, and
 // going against the rest.
 pub fn played(seed: Int, senses: Int) -> Game {

@@ -1,8 +1,8 @@
 // The screen on which a clip is watched and called.
 import icons { Icon }
 import widgets/shortcuts
-import ./clip { Clip, Direction }
-import ./film
+import ./clip { Direction }
+import ./film { Film }
 import ./game { Game }
 import ./projector
 import ./review { Review }
@@ -14,10 +14,10 @@ import ./verdict { Verdict }
 
 pub view Play(current: Game) {
   <main class="layout">
-    if current.answer is none {
-      <Watch clip={current.clip}/>
+    if current.revealed() is some(called) {
+      <Review called={called}/>
     } else {
-      <Review called={current.clip}/>
+      <Watch footage={current.footage()}/>
     }
     <div class="panel">
       <section class="card turn" aria-live="polite">
@@ -39,9 +39,9 @@ pub view Play(current: Game) {
 }
 
 // Nothing here may hint at the clip's direction, or at how much evidence it holds.
-view Watch(clip: Clip) {
+view Watch(footage: Film) {
   <figure class="stage">
-    <Screen clip={clip}/>
+    <Screen shown={footage}/>
     <div class="transport">
       <button
         class="ghost"

@@ -1,10 +1,11 @@
 import test_tabs { css, open_tab, wait }
+import ./game { peek }
 import ./visit { advance_both, call_both, start_game }
 
 with test_tabs
 
 test "a right call is praised, and the clip's evidence is shown" {
-  clip = Game(7).clip
+  clip = peek(Game(7))
   tab = start_game(7)
   expect tab.is_visible("Clip 1 of 20")
   tab.click(clip.direction.label)
@@ -14,7 +15,7 @@ test "a right call is praised, and the clip's evidence is shown" {
 }
 
 test "a wrong call is told the true direction" {
-  truth = Game(8).clip.direction
+  truth = peek(Game(8)).direction
   tab = start_game(8)
   tab.click(truth.opposite().label)
   expect tab.is_visible("It ran {truth.name}, and you said {truth.opposite().name}.")
@@ -51,7 +52,7 @@ test "the scores and the chart follow the calls" {
   var twin = Game(7)
   expect tab.texts(css(".scores dd")) == ["0 of 0", "0 of 0"]
   for is_right in [true, false, true] {
-    truth = twin.clip.direction
+    truth = peek(twin).direction
     call_both(tab, edit twin, if is_right { truth } else { truth.opposite() })
     advance_both(tab, edit twin)
   }
@@ -68,13 +69,13 @@ test "a miss on a clip with no evidence costs nothing, and the clip isn't one of
   set_time_limit(120s)
   tab = start_game(2)
   var twin = Game(2)
-  while twin.clip.evidence() != 0 {
-    call_both(tab, edit twin, twin.clip.direction)
+  while peek(twin).evidence() != 0 {
+    call_both(tab, edit twin, peek(twin).direction)
     advance_both(tab, edit twin)
   }
 
   (scores, heading) = (tab.texts(css(".scores dd")), tab.texts(css(".eyebrow")))
-  call_both(tab, edit twin, twin.clip.direction.opposite())
+  call_both(tab, edit twin, peek(twin).direction.opposite())
   expect tab.texts(css(".verdict h2")) == ["There was no telling."]
   expect tab.texts(css(".verdict dd")) == ["0 bits", "No evidence", "Can't say", "Odds: even"]
   expect tab.texts(css(".scores dd")) == scores
@@ -86,12 +87,12 @@ test "on a fluke, the ideal observer is wrong too, and its odds are shown" {
   set_time_limit(120s)
   tab = start_game(7)
   var twin = Game(7)
-  while twin.clip.filmed.evidence() >= 0 {
-    call_both(tab, edit twin, twin.clip.direction)
+  while peek(twin).filmed.evidence() >= 0 {
+    call_both(tab, edit twin, peek(twin).direction)
     advance_both(tab, edit twin)
   }
 
-  (misleading, bits) = (twin.clip.direction.opposite(), -twin.clip.filmed.evidence())
+  (misleading, bits) = (peek(twin).direction.opposite(), -peek(twin).filmed.evidence())
   tab.click(misleading.label)
   expect tab.texts(css(".verdict h2")) == ["A fluke."]
   expect tab.texts(css(".verdict dd"))[2..] == [misleading.label, "Odds: {1 << bits} to 1"]

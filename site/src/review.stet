@@ -1,7 +1,7 @@
 // A clip that's been called, with its evidence laid bare. It can be scrubbed, and reversed.
 import icons { Icon }
 import ./clip { Clip, favored }
-import ./film
+import ./film { Film }
 import ./ledger { Ledger }
 import ./projector
 import ./screen { Screen }
@@ -14,6 +14,7 @@ const graph_height = 100.0
 pub view Review(called: Clip) {
   var direction = called.direction
   live clip = Clip { filmed: called.filmed, direction: @direction }
+  live shown = Film(@clip)
   live ledger = Ledger(@clip)
   live total = @ledger.total_at(film.second_of(projector.frame))
 
@@ -23,7 +24,7 @@ pub view Review(called: Clip) {
   }
 
   <figure class="stage">
-    <Screen clip={@clip} marks={@ledger.entries}/>
+    <Screen shown={@shown} marks={@ledger.entries}/>
     <p class="running way-{@direction.name}">"Running {@direction.name}"</p>
     <div class="transport">
       <button

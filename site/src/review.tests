@@ -1,5 +1,5 @@
 import test_tabs { css, wait }
-import ./game { Game }
+import ./game { Game, peek }
 import ./take { tumble }
 import ./visit { ledge_opening, start_game }
 
@@ -17,7 +17,7 @@ test "the evidence builds to the clip's total, and changes sign when the clip is
     with test_tabs {
   set_time_limit(120s)
   ledge = ledge_opening(:backward)
-  bits = Game(ledge).clip.filmed.evidence()
+  bits = peek(Game(ledge)).filmed.evidence()
   tab = start_game(ledge)
   expect tab.count(css(".running, .so-far, .dot")) == 0
   expect not tab.has_text(css("main"), "{bits} bits")

@@ -1,23 +1,21 @@
 // The canvas that a clip is shown on.
 import browser
 import ./camera
-import ./clip { Clip }
 import ./film { Film }
 import ./ledger { Entry }
 import ./paint { paint_frame }
 import ./paint_marks { paint_marks }
 import ./projector
 
-pub view Screen(clip: Clip, marks: List<Entry> = []) {
+pub view Screen(shown: Film, marks: List<Entry> = []) {
   var pen: CanvasRenderingContext2D? = none
-  live shown = Film(clip)
 
   task repaint {
-    restart on @pen, @shown, marks, projector.frame, projector.zoom
+    restart on @pen, shown, marks, projector.frame, projector.zoom
 
     ready = @pen else return
-    lens = @shown.camera.approached(projector.zoom)
-    paint_frame(ready, @shown, projector.frame, lens)
+    lens = shown.camera.approached(projector.zoom)
+    paint_frame(ready, shown, projector.frame, lens)
     paint_marks(ready, marks, film.second_of(projector.frame), lens)
   }
 

@@ -2,7 +2,7 @@ import test_tabs { BrowserTab, TestColor, css, wait }
 import ./bed { Bed, spot }
 import ./camera { Camera }
 import ./clip { Direction }
-import ./game { Game }
+import ./game { Game, peek }
 import ./ledger { Ledger }
 import ./motion { Point }
 import ./visit { ledge_opening, start_game }
@@ -34,7 +34,7 @@ test "a clip ends on the bed that the take left, or if it's backward on the one 
   set_time_limit(120s)
   direction = each(Direction.forward, Direction.backward)
   ledge = ledge_opening(direction)
-  clip = Game(ledge).clip
+  clip = peek(Game(ledge))
   tab = start_game(ledge)
   wait(4s)
   last = if direction == :forward { clip.filmed.closing() } else { clip.filmed.opening() }
@@ -64,7 +64,7 @@ fn is_near(a: TestColor, b: TestColor) -> Bool {
 test "once a clip is called, a fall has an amber trail, and a climb a violet one" {
   set_time_limit(120s)
   ledge = ledge_opening(:forward)
-  clip = Game(ledge).clip
+  clip = peek(Game(ledge))
   longest = Ledger(clip).entries.max_by(entry => entry.evidence) else panic("there are hops")
   on_trail = Film(clip).camera.pixel(longest.flight.point(0.5))
   tab = start_game(ledge)

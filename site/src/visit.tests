@@ -1,7 +1,7 @@
 // What the page tests share.
 import test_tabs { BrowserTab, open_blank_tab, wait }
 import ./clip { Direction, favored }
-import ./game { Game }
+import ./game { Game, peek }
 
 // Starts a game on a ledge that's always the same, and waits until its first clip can be called.
 pub fn start_game(ledge: Int) -> BrowserTab {
@@ -17,7 +17,7 @@ pub fn start_game(ledge: Int) -> BrowserTab {
 // A ledge whose first clip runs this way.
 pub fn ledge_opening(direction: Direction) -> Int {
   var ledge = 0
-  while Game(ledge).clip.direction != direction { ledge += 1 }
+  while peek(Game(ledge)).direction != direction { ledge += 1 }
 
   ledge
 }
@@ -41,11 +41,11 @@ pub fn advance_both(tab: BrowserTab, edit twin: Game) {
 pub fn finish_game(tab: BrowserTab, ledge: Int, senses: Int) -> Game {
   var twin = Game(ledge)
   loop {
-    best = favored(twin.clip.evidence()) else Direction.forward
+    best = favored(peek(twin).evidence()) else Direction.forward
     call_both(
       tab,
       edit twin,
-      if twin.clip.evidence().abs() >= senses { best } else { best.opposite() },
+      if peek(twin).evidence().abs() >= senses { best } else { best.opposite() },
     )
     if twin.is_over() { break }
     advance_both(tab, edit twin)
