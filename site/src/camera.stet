@@ -26,6 +26,17 @@ pub fn Camera.shows(self, point: Point, margin: F64) -> Bool {
     and @bottom + margin <= point.y <= @bottom + @height() - margin
 }
 
+// Whether a square that reaches this far from the point has any part in the view.
+pub spec fn Camera.overlaps(self, point: Point, reach: F64) -> Bool {
+  @left - reach <= point.x <= @left + @width + reach
+    and @bottom - reach <= point.y <= @bottom + @height() + reach
+}
+
+// Rounding can't hide a grain from a camera that's anywhere near the scene.
+pub spec fn Camera.is_near_scene(self) -> Bool {
+  -1000.0 <= @left <= 1000.0 and -1000.0 <= @bottom <= 1000.0 and 0.0 <= @width <= 1000.0
+}
+
 // A close-up is never tighter than this many grains across.
 const tightest = 13.0
 const breathing_room = 1.6

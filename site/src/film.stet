@@ -24,6 +24,12 @@ pub type Film {
 
 // A backward clip is never laid out afresh. It gets the forward clip's frames.
 pub fn Film.new(clip: Clip) -> Film {
+  // A film has the take's grains, with none left out or added.
+  claim every grain: Grain {
+    result.copies_of(grain) == clip.filmed.opening().copies_of(grain)
+  }
+
+  claim result.water == clip.filmed.water
   claim if develop(clip.filmed) returns forward {
     if clip.direction == :forward { identical(result, forward) } else { result.mirrors(forward) }
   }
@@ -44,12 +50,35 @@ spec fn Film.mirrors(self, other: Film) -> Bool {
     )
 }
 
+pub spec fn Film.copies_of(self, grain: Grain) -> Int {
+  motion.copies_in(@scenery, grain) + @cast.count(other => other == grain)
+}
+
 // Every grain in the scene, as it is in one frame.
 pub fn Film.sprites(self, frame: Int) -> List<Sprite> {
   require 0 <= frame <= last_frame
   claim result.map(sprite => sprite.grain) == @scenery.map(sprite => sprite.grain) + @cast
+  claim every grain: Grain { motion.copies_in(result, grain) == @copies_of(grain) }
 
   @scenery + List.filled_by(@cast.size, i => Sprite { grain: @cast[i], at: @frames[frame][i] })
+}
+
+// The grains to paint. Leaving out the rest saves time.
+pub fn Film.sprites_in_view(self, frame: Int, lens: Camera) -> List<Sprite> {
+  require 0 <= frame <= last_frame
+
+  // A grain is kept if any part of it is in view, and none is made up.
+  claim if @sprites(frame) returns scene {
+    every sprite in scene {
+      if lens.is_near_scene() and lens.overlaps(sprite.at, motion.grain_radius) {
+        any kept in result { identical(kept, sprite) }
+      }
+    }
+  }
+
+  claim every grain: Grain { motion.copies_in(result, grain) <= @copies_of(grain) }
+
+  @sprites(frame).filter(sprite => lens.shows(sprite.at, -1.0))
 }
 
 // The take's hops, timed so that the first and last frames have every grain at rest.
@@ -63,6 +92,9 @@ pub fn flights(filmed: Take) -> List<Flight> {
 pub fn second_of(frame: Int) -> F64 { F64(frame) / frames_per_second }
 
 fn develop(filmed: Take) -> Film {
+  claim every grain: Grain { result.copies_of(grain) == filmed.opening().copies_of(grain) }
+  claim result.water == filmed.water
+
   hops = flights(filmed)
   movers = Set.of(hops.map(flight => flight.grain))
   opening = motion.at_rest(filmed.opening())

@@ -4,9 +4,17 @@ import ./bed { Bed, Grain, Move, Spot }
 // Nested grains stand a little closer than their own width.
 pub const column_width = 0.88
 
+// No part of a grain is painted farther than this from its center.
+pub const grain_radius = 0.585
+
 pub data Point { x: F64, y: F64 }
 
 pub data Sprite { grain: Grain, at: Point }
+
+// How many times this grain is in the picture.
+pub spec fn copies_in(sprites: [Sprite], grain: Grain) -> Int {
+  sprites.count(sprite => sprite.grain == grain)
+}
 
 pub fn column_x(column: F64) -> F64 { (column + 0.5) * column_width }
 
@@ -15,9 +23,22 @@ pub fn center(spot: Spot) -> Point {
 }
 
 pub fn at_rest(still: Bed) -> List<Sprite> {
+  claim every grain: Grain { copies_in(result, grain) == still.copies_of(grain) }
+
   var sprites = List<Sprite>()
   for column, grains in still.columns {
+    invariant every grain: Grain {
+      copies_in(sprites, grain)
+        == still.columns[..column].sum(it => it.count(other => other == grain))
+    }
+
+    spec before = sprites
     for below, grain in grains {
+      invariant every each_grain: Grain {
+        copies_in(sprites, each_grain)
+          == copies_in(before, each_grain) + grains[..below].count(other => other == each_grain)
+      }
+
       sprites.push(Sprite { grain, at: center(bed.spot(column, below)) })
     }
   }

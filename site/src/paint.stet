@@ -5,7 +5,7 @@ import ./bed { Grain }
 import ./camera { Camera }
 import ./falls
 import ./film { Film }
-import ./motion { Sprite }
+import ./motion { Sprite, grain_radius }
 import ./paint_land { paint_bedrock, paint_land, scatter }
 import ./paint_water { paint_current, paint_fall, paint_pool, paint_rush }
 
@@ -34,7 +34,7 @@ pub fn paint_frame(pen: CanvasRenderingContext2D, film: Film, frame: Int, camera
   paint_current(pen, film.water)
   paint_fall(pen, F64(film.water.lip))
   paint_bedrock(pen)
-  paint_grains(pen, film.sprites(frame).filter(sprite => camera.shows(sprite.at, -1.0)))
+  paint_grains(pen, film.sprites_in_view(frame, camera))
 }
 
 // From here on the pen draws in grains, with y upward.
@@ -46,7 +46,9 @@ fn aim(pen: CanvasRenderingContext2D, camera: Camera) {
 fn paint_grains(pen: CanvasRenderingContext2D, sprites: [Sprite]) {
   // A dark disc behind each grain fills the chinks between them.
   pen.fill_style = "#1b1518"
-  for sprite in sprites { fill_oval(pen, sprite.at.x, sprite.at.y, 0.585, 0.585, 0.0) }
+  for sprite in sprites {
+    fill_oval(pen, sprite.at.x, sprite.at.y, grain_radius, grain_radius, 0.0)
+  }
 
   for sprite in sprites { paint_grain(pen, sprite) }
 }

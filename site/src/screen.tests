@@ -5,14 +5,9 @@ import ./clip { Direction }
 import ./game { Game, peek }
 import ./ledger { Ledger }
 import ./motion { Point }
-import ./visit { ledge_opening, start_game }
+import ./visit { colors_at, ledge_opening, start_game }
 
 with test_tabs
-
-fn colors_at(tab: BrowserTab, pixels: [Point]) -> List<TestColor> {
-  scale = tab.bounding_box(css("canvas")).width / camera.pixels_wide
-  pixels.map(pixel => tab.color_at(css("canvas"), pixel.x * scale, pixel.y * scale))
-}
 
 // Grains are all warm colors, and the water and the hills behind them are all cool.
 fn expect_to_show(tab: BrowserTab, lens: Camera, still: Bed) {

@@ -1,7 +1,9 @@
 // What the page tests share.
-import test_tabs { BrowserTab, open_blank_tab, wait }
+import test_tabs { BrowserTab, TestColor, css, open_blank_tab, wait }
+import ./camera
 import ./clip { Direction, favored }
 import ./game { Game, peek }
+import ./motion { Point }
 
 // Starts a game on a ledge that's always the same, and waits until its first clip can be called.
 pub fn start_game(ledge: Int) -> BrowserTab {
@@ -53,4 +55,10 @@ pub fn finish_game(tab: BrowserTab, ledge: Int, senses: Int) -> Game {
 
   tab.click("See your results")
   twin
+}
+
+// The points are in the canvas's own pixels.
+pub fn colors_at(tab: BrowserTab, pixels: [Point]) -> List<TestColor> {
+  scale = tab.bounding_box(css("canvas")).width / camera.pixels_wide
+  pixels.map(pixel => tab.color_at(css("canvas"), pixel.x * scale, pixel.y * scale))
 }
