@@ -83,10 +83,28 @@ pub fn Film.sprites_in_view(self, frame: Int, lens: Camera) -> List<Sprite> {
 
 // The take's hops, timed so that the first and last frames have every grain at rest.
 pub fn flights(filmed: Take) -> List<Flight> {
+  claim result.size == filmed.hops.size
+  claim every i, flight in result {
+    identical(flight.middle, halfway_second(filmed.hops[i].time))
+  }
+
+  claim every flight in result { 0.0 < flight.middle < seconds }
+
   List.filled_by(filmed.hops.size, i => {
-    middle = longest_flight / 2.0 + filmed.hops[i].time * (seconds - longest_flight)
-    Flight(filmed.stills[i], filmed.hops[i].move, middle)
+    Flight(filmed.stills[i], filmed.hops[i].move, halfway_second(filmed.hops[i].time))
   })
+}
+
+fn halfway_second(time: F64) -> F64 {
+  claim if 0.0 <= time <= 1.0 { 0.0 < result < seconds }
+
+  longest_flight / 2.0 + time * (seconds - longest_flight)
+}
+
+// A film neither hurries nor lingers at one end more than the other.
+pub proof fn hops_are_shown_alike_both_ways(time: F64) {
+  require 0.0 <= time <= 1.0
+  claim (halfway_second(time) + halfway_second(1.0 - time) - seconds).abs() <= 1e-12
 }
 
 pub fn second_of(frame: Int) -> F64 { F64(frame) / frames_per_second }

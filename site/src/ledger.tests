@@ -1,4 +1,6 @@
-import ./take { tumble }
+import ./bed { Bed, Move }
+import ./game { played }
+import ./take { Take, tumble }
 
 // The hops are halfway at 1.075, 1.75 and 2.7625 seconds.
 test "the total builds up as each hop is made" {
@@ -13,4 +15,30 @@ test "a backward clip's ledger is in the order that the player saw" {
   expect [0.7, 0.8, 1.8, 3.5].map(second => ledger.total_at(second)) == [0, 2, 0, -4]
   expect (ledger.fall, ledger.drift) == (-3, -1)
   expect ledger.span() == (-4, 2)
+}
+
+// The heights of all the grains, added up in steps.
+fn height_of(still: Bed) -> Int {
+  var steps = 0
+  for column, grains in still.columns {
+    for below in 0..grains.size { steps += 2 * below + column % 2 }
+  }
+
+  steps
+}
+
+test "a ledger's fall is the height that the grains lose from the first frame to the last" {
+  for round in played(each(0..3), 6).rounds {
+    shown = round.clip.shown()
+    expect Ledger(round.clip).fall == height_of(shown.opening()) - height_of(shown.closing())
+  }
+}
+
+// The current begins at gap 1. The grain falls three steps across gap 0, and one across gap 1.
+test "only the hops in the current add to the drift" {
+  var filmed = Take(Bed { columns: [[1, 2, 3, 4], [5], [6]] }, Water { lip: 1 })
+  filmed.add(Move { from: 0, to: 1 }, 0.25)
+  filmed.add(Move { from: 1, to: 2 }, 0.5)
+  ledger = Ledger(Clip { filmed, direction: :forward })
+  expect (ledger.fall, ledger.drift) == (4, 1)
 }

@@ -62,6 +62,7 @@ pub fn Take.evidence(self) -> Int { @hops.sum(hop => hop.evidence) }
 pub fn Take.reversed(self) -> Take {
   claim result.stills == @stills.reversed()
   claim result.evidence() == -@evidence()
+  claim result.hops.sum(hop => hop.evidence) == -@hops.sum(hop => hop.evidence)
 
   // Each hop comes as long after the start as it came before the end.
   claim every i, hop in result.hops { hop.time == 1.0 - @hops[@hops.size - 1 - i].time }

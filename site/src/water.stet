@@ -23,8 +23,18 @@ table grip(past_lip: Int) -> Size {
 
 pub fn Water.has_current(self, gap: Size) -> Bool { @lip <= gap < @lip + current_reach }
 
+pub spec fn Water.goes_with(self, move: Move) -> Bool {
+  move.to == move.from + 1 and @has_current(move.from)
+}
+
+pub spec fn Water.goes_against(self, move: Move) -> Bool {
+  move.from == move.to + 1 and @has_current(move.to)
+}
+
 // The current helps a hop downstream by one step, and hinders one upstream by as much.
-fn Water.push(self, move: Move) -> Int {
+pub fn Water.push(self, move: Move) -> Int {
+  claim result == Int(@goes_with(move)) - Int(@goes_against(move))
+
   if not @has_current(move.gap()) { 0 } else if move.to > move.from { 1 } else { -1 }
 }
 
