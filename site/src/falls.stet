@@ -23,6 +23,11 @@ fn fresh_column(column: Int) -> List<Grain> {
   List.filled_by(height, layer => column * ledge_height + layer)
 }
 
+// Whether the bed has just the grains that the ledge began with.
+pub spec fn has_every_grain(bed: Bed) -> Bool {
+  every grain: Grain { bed.copies_of(grain) == fresh_ledge().copies_of(grain) }
+}
+
 // Where the water pours, now that the ledge has worn to this shape.
 pub fn water_over(bed: Bed) -> Water {
   Water { lip: bed.columns.find_where(column => column.size <= ledge_height - wear) else 0 }

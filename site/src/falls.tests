@@ -26,3 +26,7 @@ test "each hop is made as often as its rarity says" {
     expect F64(count).is_near(F64(expected), 4.0 * F64(expected).sqrt())
   }
 }
+
+test "no two grains have the same number" {
+  expect Set.of(fresh_ledge().columns.flat_map(column => column)).size == 28 * 22 + 52 * 4
+}

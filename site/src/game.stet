@@ -29,6 +29,8 @@ pub type Game {
 }
   claim @card.answers.size <= length
   claim if @answer is none { @card.answers.size < length }
+  // No grain appears or vanishes between one clip and the next.
+  claim falls.has_every_grain(@clip.filmed.opening())
 
 pub fn Game.new(ledge: Int) -> Game {
   claim is_fairly_filmed(result.clip)

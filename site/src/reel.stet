@@ -1,6 +1,6 @@
 // The whole waterfall, running live. It remembers every hop, so that it can be wound back.
 import random { Rng }
-import ./bed { Bed, Move }
+import ./bed { Bed, Grain, Move }
 import ./falls
 import ./motion { Flight, Sprite, longest_flight }
 
@@ -18,6 +18,8 @@ pub type Reel {
   past: List<Record> = [],
   rng: Rng,
 }
+  // No grain appears or vanishes, whichever way it's wound.
+  claim falls.has_every_grain(@bed)
 
 pub fn Reel.new(seed: Int) -> Reel { Reel { bed: falls.fresh_ledge(), rng: random.new(seed) } }
 
@@ -49,6 +51,8 @@ fn Reel.nudge(edit self) {
 // The bed already has each grain where it will land, so those in flight are carried back from
 // there.
 pub fn Reel.sprites(self) -> List<Sprite> {
+  claim every grain: Grain { motion.copies_in(result, grain) == @bed.copies_of(grain) }
+
   var flying = Map<Int, List<Flight>>()
   for record in reverse @past {
     if record.flight.middle < @second - longest_flight / 2.0 { break }
