@@ -45,16 +45,40 @@ pub fn Stretch.sweep(self) -> Int { 2 * @gaps }
 // gap and both directions are tried equally often, so only the rarities favor one hop over another.
 pub fn nudge(bed: Bed, water: Water, stretch: Stretch, edit rng: Rng) -> Move? {
   claim if result is some(move) { bed.allows(move) }
+  claim choose_move.calls.size == 1 and are_all_heads.calls.size <= 1
+
+  // The flips alone decide whether an allowed move is made, so none is too rare to happen.
+  claim last choose_move returned move
+    and if bed.allows(move) {
+      last are_all_heads(flips) returned hops
+        and flips == water.rarity(bed, move)
+        and result == if hops { some(move) } else { none }
+    } else {
+      result is none
+    }
+
+  move = choose_move(stretch, edit rng)
+  if bed.allows(move) and are_all_heads(water.rarity(bed, move), edit rng) { move } else { none }
+}
+
+fn choose_move(stretch: Stretch, edit rng: Rng) -> Move {
+  claim stretch.first_gap <= result.gap() < stretch.first_gap + stretch.gaps
 
   gap = stretch.first_gap + rng.below(stretch.gaps)
   downstream = Move { from: gap, to: gap + 1 }
-  move = if rng.below(2) == 0 { downstream } else { downstream.reversed() }
-  if bed.allows(move) and are_all_heads(water.rarity(bed, move), edit rng) { move } else { none }
+  if rng.below(2) == 0 { downstream } else { downstream.reversed() }
 }
 
 // Flipping real coins keeps even the smallest chance exact, where a float would round it to zero.
 pub fn are_all_heads(flips: Int, edit rng: Rng) -> Bool {
-  for _ in 0..flips {
+  claim before Rng.below(_, sides) { sides == 2 }
+  claim result == not Rng.below returned 0
+  claim if result { Rng.below.calls.size == max(flips, 0) }
+  claim Rng.below.calls.size <= max(flips, 0)
+
+  for flipped in 0..flips {
+    invariant Rng.below.calls.size == flipped and not Rng.below returned 0
+
     if rng.below(2) == 0 { return false }
   }
 

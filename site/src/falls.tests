@@ -30,3 +30,13 @@ test "each hop is made as often as its rarity says" {
 test "no two grains have the same number" {
   expect Set.of(fresh_ledge().columns.flat_map(column => column)).size == 28 * 22 + 52 * 4
 }
+
+test "every gap of a stretch is tried equally often, both ways" {
+  var rng = random.new(2), tried = Map<Move, Int>()
+  for _ in 0..40_000 {
+    tried.get_or_insert(choose_move(Stretch { first_gap: 30, gaps: 10 }, edit rng), 0) += 1
+  }
+
+  expect tried.size == 20
+  expect tried.all((_, count) => F64(count).is_near(2000.0, 4.0 * 2000.0.sqrt()))
+}
