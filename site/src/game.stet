@@ -29,6 +29,8 @@ pub type Game {
 }
   claim @card.answers.size <= length
   claim if @answer is none { @card.answers.size < length }
+  // The card has the answer to each clip with evidence, and to no other.
+  claim @card.answers == @rounds.map(round => round.answer).filter(answer => answer.evidence != 0)
   // No grain appears or vanishes between one clip and the next.
   claim falls.has_every_grain(@clip.filmed.opening())
 
@@ -63,13 +65,20 @@ pub fn Game.revealed(self) -> Frozen<Clip>? {
 pub fn Game.answers(self) -> List<Answer> { @rounds.map(round => round.answer) }
 
 pub fn Game.call(edit self, call: Direction) {
-  claim identical(@clip, old @clip)
+  // The call changes neither this clip nor the luck that the next ones are filmed with.
+  claim identical((@clip, @rng), (old @clip, old @rng))
 
   // A clip can be called only once.
   claim if old @answer is not none { identical(self, old self) }
 
   // A clip with no evidence leaves the score and the difficulty alone, whatever is called.
   claim if @clip.evidence() == 0 { identical(@card, old @card) }
+
+  // The verdict and the list of clips are about this clip and this call.
+  claim if old @answer is none {
+    answer = Answer { evidence: @clip.evidence(), truth: @clip.direction, call }
+    @answer == answer and identical(@rounds, old @rounds + [Round { clip: @clip, answer }])
+  }
 
   // Any other clip is scored by its own evidence and its true direction.
   claim if old @answer is none and @clip.evidence() != 0 {
@@ -86,7 +95,7 @@ pub fn Game.call(edit self, call: Direction) {
 
 // Films the next clip, unless this one is still to be called or was the last.
 pub fn Game.advance(edit self) {
-  claim identical(@card, old @card)
+  claim identical((@card, @rounds), (old @card, old @rounds))
   claim if old @answer is none or old @is_over() {
     identical(self, old self)
   } else {
@@ -94,6 +103,13 @@ pub fn Game.advance(edit self) {
   }
 
   claim before toss(_) { scout.find_take returned _ }
+
+  // It looks for the evidence that the card wants, or else for a blank. It doesn't ask for a blank
+  // early on, or just after another.
+  claim before scout.find_take(_, wanted) {
+    wanted == old @card.wanted()
+      or (wanted == 0 and old @card.answers.size >= warm_up and (old @answer)?.evidence != 0)
+  }
 
   last = @answer else return
   if @is_over() { return }

@@ -92,3 +92,23 @@ test "every kind of clip runs backward about half the time, whatever came before
     List.filled_by(clips.size - 1, i => clips[i].direction == clips[i + 1].direction)
   )
 }
+
+// Plays a game as `played` does, but gets each blank clip right, or else each one wrong.
+fn played_with_blanks(seed: Int, is_right: Bool) -> Game {
+  var game = Game(seed)
+  while not game.is_over() {
+    game.advance()
+    guess = if is_right { game.clip.direction } else { game.clip.direction.opposite() }
+    game.call(favored(game.clip.evidence()) else guess)
+  }
+
+  game
+}
+
+test "missing every blank clip gives the same clips and the same card as getting them all right" {
+  seed = each(2, 7, 8)
+  (lucky, unlucky) = (played_with_blanks(seed, true), played_with_blanks(seed, false))
+  expect lucky.answers() != unlucky.answers()
+  expect lucky.rounds.map(round => round.clip) == unlucky.rounds.map(round => round.clip)
+  expect lucky.card == unlucky.card
+}

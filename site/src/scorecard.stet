@@ -11,9 +11,17 @@ pub fn Answer.bits(self) -> Int { @evidence.abs() }
 
 pub fn Answer.is_right(self) -> Bool { @call == @truth }
 
-pub fn Answer.follows_evidence(self) -> Bool { favored(@evidence) == @call }
+pub fn Answer.follows_evidence(self) -> Bool {
+  claim result == if @call == :forward { @evidence > 0 } else { @evidence < 0 }
 
-pub fn Answer.is_ideal_right(self) -> Bool { favored(@evidence) == @truth }
+  favored(@evidence) == @call
+}
+
+pub fn Answer.is_ideal_right(self) -> Bool {
+  claim result == if @truth == :forward { @evidence > 0 } else { @evidence < 0 }
+
+  favored(@evidence) == @truth
+}
 
 pub table Outcome | label: Str {
   right           | "Right"
