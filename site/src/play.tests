@@ -1,4 +1,4 @@
-import test_tabs { css, open_tab, wait }
+import test_tabs { becomes_true, css, open_tab, wait }
 import ./game { peek }
 import ./visit { advance_both, call_both, start_game }
 
@@ -44,6 +44,18 @@ test "a clip plays once, and can be watched again" {
   wait(4s)
   expect tab.value(css("progress")) == "210"
   expect tab.is_visible("Clip 1 of 20")
+}
+
+test "the next clip plays from its first frame, wherever the last one had got to" {
+  tab = start_game(7)
+  tab.click("Forward")
+  tab.type("Frame", each("100", "210"))
+  tab.click("Next clip")
+  expect tab.value(css("progress")) == "0"
+  expect becomes_true(1s, () => tab.is_enabled("Forward"))
+  expect tab.value(css("progress")) == "0"
+  wait(4s)
+  expect tab.value(css("progress")) == "210"
 }
 
 test "the scores and the chart follow the calls" {

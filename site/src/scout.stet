@@ -115,6 +115,9 @@ fn run_for(nudges: Nudges, opening: Bed, water: Water, stretch: Stretch, edit rn
   // It never stops early, whatever the grains do.
   claim falls.nudge.calls.size == nudges and result.nudges == nudges
 
+  // The water and the stretch stay as they are.
+  claim before falls.nudge(_, over, within) { over == water and within == stretch }
+
   // Each cue is the hop that its nudge made, and no hop is left out.
   claim every cue in result.cues { falls.nudge.calls[cue.nudge].result == some(some(cue.move)) }
   claim result.cues.size == falls.nudge.calls.count(call => call.result is some(some(_)))
