@@ -9,25 +9,29 @@ import ./wording
 const figure_seconds = 0.55
 const trail_steps = 16
 
+data Figure { text: Text, color: Text, at: Point }
+
 pub fn paint_marks(pen: CanvasRenderingContext2D, entries: [Entry], second: F64, camera: Camera) {
   pen.save()
   pen.reset_transform()
   begun = entries.filter(entry => entry.flight.progress(second) > 0.0)
   paint_trails(pen, begun, second, camera)
-  paint_figures(pen, begun, second, camera)
+  for figure in figures(begun, second, camera) { paint_figure(pen, figure) }
+
   pen.restore()
 }
 
 // Where two figures would overlap, the newer one is shown.
-fn paint_figures(pen: CanvasRenderingContext2D, entries: [Entry], second: F64, camera: Camera) {
-  var taken = List<Point>()
+fn figures(entries: [Entry], second: F64, camera: Camera) -> List<Figure> {
+  var shown = List<Figure>()
   for entry in reverse entries {
     at = figure_place(entry, camera)
-    is_crowded = taken.any(other => (other.x - at.x).abs() < 90.0 and (other.y - at.y).abs() < 56.0)
+    is_crowded = shown.any(it => (it.at.x - at.x).abs() < 90.0 and (it.at.y - at.y).abs() < 56.0)
     if is_crowded or second >= entry.flight.middle + figure_seconds { continue }
-    paint_figure(pen, entry.evidence, at)
-    taken.push(at)
+    shown.push(Figure { text: wording.signed(entry.evidence), color: color_of(entry.evidence), at })
   }
+
+  shown
 }
 
 fn color_of(evidence: Int) -> Str {
@@ -77,9 +81,9 @@ fn figure_place(entry: Entry, camera: Camera) -> Point {
   Point { x: middle.x, y: max(middle.y - 0.5 * camera.scale() - 30.0, 34.0) }
 }
 
-fn paint_figure(pen: CanvasRenderingContext2D, evidence: Int, at: Point) {
-  figure = wording.signed(evidence)
-  width = 30.0 + 24.0 * F64(figure.char_count())
+fn paint_figure(pen: CanvasRenderingContext2D, figure: Figure) {
+  at = figure.at
+  width = 30.0 + 24.0 * F64(figure.text.char_count())
   pen.fill_style = "rgb(11 16 27 / 0.85)"
   pen.begin_path()
   pen.round_rect(at.x - width / 2.0, at.y - 28.0, width, 56, 28)
@@ -87,6 +91,6 @@ fn paint_figure(pen: CanvasRenderingContext2D, evidence: Int, at: Point) {
   pen.font = "600 40px system-ui, sans-serif"
   pen.text_align = :center
   pen.text_baseline = :middle
-  pen.fill_style = color_of(evidence)
-  pen.fill_text(figure, at.x, at.y + 2.0)
+  pen.fill_style = figure.color
+  pen.fill_text(figure.text, at.x, at.y + 2.0)
 }

@@ -64,6 +64,13 @@ test "every clip is listed, and can be watched again after the list is sorted" {
   rows = tab.texts(css(".history tbody tr"))
   expect rows[0] == "1 {first.filmed.evidence()} Right {way} {way}"
   expect rows.any(row => row.contains(" 0 Not counted "))
+  expect rows.any(row => row.contains(" Fluke "))
+  expect rows.size == twin.rounds.size
+  for i, round in twin.rounds {
+    (bits, truth) = (round.clip.filmed.evidence(), round.clip.direction.label)
+    result = if bits > 0 { "Right" } else if bits < 0 { "Fluke" } else { "Not counted" }
+    expect rows[i] == "{i + 1} {bits.abs()} {result} {truth} {round.answer.call.label}"
+  }
 
   tab.click("Watch clip 1")
   tab.click("Reverse it")

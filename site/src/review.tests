@@ -52,3 +52,16 @@ test "scrubbing stops the clip, and Play goes on from there" with test_tabs {
   wait(1s)
   expect (tab.value("Frame").to_int() else 210) < 30
 }
+
+test "the bits so far are those of the hops that the frame has reached" with test_tabs {
+  shown = peek(Game(7)).shown()
+  tab = start_game(7)
+  tab.click("Forward")
+  for frame in [30, 70, 105, 140, 180] {
+    tab.type("Frame", "{frame}")
+
+    // A take is shown from frame 24 to frame 186.
+    made = shown.hops.filter(hop => 24.0 + 162.0 * hop.time <= F64(frame))
+    expect tab.texts(css(".so-far strong")) == [wording.signed(made.sum(hop => hop.evidence))]
+  }
+}
