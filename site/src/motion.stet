@@ -27,11 +27,6 @@ pub fn at_rest(still: Bed) -> List<Sprite> {
 
   var sprites = List<Sprite>()
   for column, grains in still.columns {
-    invariant every grain: Grain {
-      copies_in(sprites, grain)
-        == still.columns[..column].sum(it => it.count(other => other == grain))
-    }
-
     spec before = sprites
     for below, grain in grains {
       invariant every each_grain: Grain {

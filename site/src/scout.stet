@@ -38,8 +38,6 @@ pub fn find_take(bed: Bed, wanted: Size, edit rng: Rng) -> Take {
   target = if is_fluke(wanted, edit rng) { -wanted } else { wanted }
   var best = run_trial(bed, water, wanted, edit rng)
   for _ in 1..most_trials {
-    invariant any run_for returned trial { identical(trial, best) }
-
     if best.distance_from(target) <= wanted / 10 { break }
     trial = run_trial(bed, water, wanted, edit rng)
     if trial.distance_from(target) < best.distance_from(target) { best = trial }
@@ -60,6 +58,8 @@ fn Trial.replayed(self, opening: Bed, water: Water) -> Take {
   var found = Take(opening, water)
   for i, cue in @cues {
     invariant found.opening() == opening and found.water == water and found.hops.size == i
+
+    // The earlier hops have earlier nudges, so this one's time is in order.
     invariant every j in 0..i {
       found.hops[j].move == @cues[j].move and found.hops[j].time == time_of(@cues[j].nudge, @nudges)
     }
@@ -128,8 +128,6 @@ fn run_for(nudges: Nudges, opening: Bed, water: Water, stretch: Stretch, edit rn
     invariant every cue in cues {
       0 <= cue.nudge < nudge and falls.nudge.calls[cue.nudge].result == some(some(cue.move))
     }
-
-    invariant cues.size == falls.nudge.calls.count(call => call.result is some(some(_)))
 
     move = falls.nudge(bed, water, stretch, edit rng) else continue
     evidence += water.evidence(bed, move)

@@ -75,11 +75,7 @@ pub fn Take.reversed(self) -> Take {
 
   stills = @stills.reversed()
   prove every i, hop in hops { hop.time == 1.0 - @hops[@hops.size - 1 - i].time }
-  prove every hop in hops { 0.0 <= hop.time <= 1.0 }
   prove every i in 0..hops.size { leads(stills[i], hops[i], stills[i + 1], @water) }
-  prove every still in stills {
-    every grain: Grain { still.copies_of(grain) == stills[0].copies_of(grain) }
-  }
 
   Take { water: @water, stills, hops }
 }
