@@ -43,16 +43,31 @@ The brief left these open:
 
 | Rule | Proved | Only tested |
 |-|-|-|
-| A reversed clip has exactly the same frames in the opposite order. | A backward film is the forward film with its frames reversed, and the same scenery, water and camera. | That the page steps through those frames in order and paints them, and that a reversed hop moves just as a real one would. |
-| No grain appears or vanishes. | Every hop, all erosion and every still of a take keep each grain. Every frame of a film lists the same grains. | That a film's grains are the take's, and that those that move stay in the picture. |
-| Every hop has a possible reverse. | The reverse is allowed, carries the same grain, restores the bed, and takes a finite number of flips. A reversed take is one that the water could have made. | That the simulation makes each hop as often as its flips say. |
+| A reversed clip has exactly the same frames in the opposite order. | A backward film is the forward film with its frames reversed, and the same scenery, water and camera. | That the page plays those frames from the first, in order and at an even pace, that nothing but the grains moves, and that a reversed hop moves just as a real one would. |
+| No grain appears or vanishes. | Every hop keeps each grain. Every still of every clip in a game has just the grains that the ledge began with, and so does the live waterfall, however it's wound. Each frame lists just those grains. A grain with any part in view is among those to paint, if the camera is within 1,000 grains of the scene. | That they're painted, each in its place and color, even at the close-up's edge, and that those that move stay in the picture. |
+| Every hop has a possible reverse. | The reverse is allowed, carries the same grain, restores the bed, and takes a finite number of flips. Only those flips decide whether a nudged grain hops. A reversed take is one that the water could have made. | That the coins are fair, and that every gap is nudged equally often both ways. |
 | The evidence comes from the hops' chances. | Each hop's evidence is the flips that its reverse needs, less its own. A clip's evidence is that of the hops as they're shown, and reversing it changes only the sign. | That the evidence is right as often as its odds say, at 1, 2 and 4 bits. |
-| Difficulty is set from the clip's actual evidence. | A call is recorded with its clip's own evidence. The evidence wanted next is less than that if you followed it, and more if you didn't, within 1 to 200 bits. | What counts as following it, and that the next clip has about what's wanted, unless it's one of the occasional blanks. If no such take is found, as when the ledge is too worn for a large collapse, the nearest is used. |
-| Clips with no evidence never count against you. | Calling one leaves the scorecard exactly as it was, and no such clip is ever on it. A clip can be called only once. | That the scores and the threshold on the page are that scorecard's. |
+| A review accounts for the clip's evidence. | It has each hop's evidence in the order shown, and its total runs from zero to the clip's evidence. Its drift is the hops with the current less those against it, and its fall and drift add up to that evidence. | That the fall is the height that the grains lost, and that the page shows these figures. |
+| Chevrons mark where the current runs. | Nothing. | That they point downstream in just the gaps where the current adds to a hop's evidence. They're drawn only in the pool, and grains can hide them. |
+| Difficulty is set from the clip's actual evidence. | A call is recorded with its clip's own evidence. The evidence wanted next is less than that if you called the way that it pointed, and more if you didn't, within 1 to 200 bits. The game looks for that much, or else for a blank, though not among the first five clips or just after another. | That the search finds about what it looks for, and how often that's a blank. If no such take is found, as when the ledge is too worn for a large collapse, the nearest is used. |
+| Clips with no evidence never count against you. | Calling one leaves the scorecard exactly as it was. The card has the answer to every other clip, and to none of those. A clip can be called only once. | That the scores and the threshold on the page are that scorecard's, and that your call on a blank makes no difference to later clips. |
+| A clip's direction doesn't depend on its take. | Each clip is the one take that was found, played the way that one coin fell. The coin is tossed afterward, and is given only the random generator. | That it's fair for blanks, flukes, faint clips, strong ones and first ones, and doesn't follow the toss before. |
+| The way that a take is timed doesn't mark its start. | Its hops' times are in order and between 0 and 1. A take is one whole trial, which runs for a number of nudges that's fixed beforehand. Those are timed and shown alike from both ends, apart from rounding. A trial's score in the search ignores when its hops came. | That the search goes by that score alone, and that when the hops come is hardly a better guide than guessing, at 0, 2, 8 and 25 bits. |
+| Until you call a clip, only its picture tells you about it. | The game gives the page the current clip once it's been called, and not before. Until then the page gets its film, and a view that reads the clip doesn't compile. | That the page's elements, text and usual attributes are the same for forward and backward clips, blanks and flukes. |
 
-The proofs are about calls that return, and say nothing about what's drawn. The threshold's estimate
+Most of the proofs are about calls that return, and none says what's drawn. That a hop is allowed is
+checked at run time where a trial is replayed or the waterfall is wound back. The threshold's estimate
 is only tested, against simulated players. Page tests play whole games, and read back the figures,
 the charts and the canvas's pixels.
+
+A few hints of direction remain that the evidence doesn't count. These figures are from simulated games:
+
+- Where there's evidence, hops come slightly early, which would call about 53% of clips right. In
+  blank clips there's no such lean.
+- The water pours where the lip was at the true start. The lip ends up elsewhere in about half of the
+  clips over 60 bits, and in almost none under 4.
+- Once half of the ledge is gone, each take starts just where the last one ended. That happened in
+  one game out of thirty.
 
 ## The code
 
