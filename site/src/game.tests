@@ -1,4 +1,5 @@
 import ./clip { favored }
+import ./threshold
 
 // Only a test may look at a clip before it's called.
 pub fn peek(game: Game) -> Frozen<Clip> { game.clip }
@@ -32,6 +33,16 @@ test "clips fade to a single bit for someone who reads them all, and blank ones 
 test "clips stay near the limit of what a player can sense" {
   game = played(each(0..4), 8)
   expect game.card.answers[8..].all(answer => 4 <= answer.bits() <= 20)
+}
+
+test "clips stay obvious to the end for someone who misses them all" {
+  game = played(each(0..3), 1000)
+  expect game.card.answers.all(answer => answer.bits() >= 150)
+}
+
+test "someone who senses only large collapses is still told their threshold" {
+  found = threshold.estimate(played(each(0..3), 60).card) else panic("there's an estimate")
+  expect 30.0 < found.likeliest.threshold() < 120.0
 }
 
 test "some clips are blank, but never early on or twice running, and half are reversed" {
