@@ -31,6 +31,8 @@ pub type Game {
   claim if @answer is none { @card.answers.size < length }
   // The card has the answer to each clip with evidence, and to no other.
   claim @card.answers == @rounds.map(round => round.answer).filter(answer => answer.evidence != 0)
+  // The evidence that the clip really holds follows the calls, however worn the ledge is.
+  claim if @answer is none and @clip.evidence() != 0 { @card.is_next_step(@clip.evidence().abs()) }
   // No grain appears or vanishes between one clip and the next.
   claim falls.has_every_grain(@clip.filmed.opening())
 

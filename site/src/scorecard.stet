@@ -88,6 +88,17 @@ pub fn Scorecard.wanted(self) -> Size {
   next.clamp(1, strongest)
 }
 
+// Whether a clip with this much evidence may come next. It's fainter than one that the player read,
+// and stronger than one that they misread, until it's as faint or as obvious as clips get.
+pub spec fn Scorecard.is_next_step(self, bits: Int) -> Bool {
+  is_obvious = bits >= 150
+  match @answers.last() {
+    none => is_obvious
+    some(last) if last.follows_evidence() => bits < last.bits() or bits == 1
+    some(last) => bits > last.bits() or is_obvious
+  }
+}
+
 // Halving gets through the easy clips quickly. If it went on after a miss, the clips would settle
 // where the player can only guess, and that says little about them.
 fn Scorecard.is_on_a_run(self) -> Bool {
