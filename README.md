@@ -37,6 +37,7 @@ The brief left these open:
 - **Your threshold** is the evidence at which you're right three times in four. Twenty calls place it
   only to within a factor of two or so, and the page gives that range.
 - **A clip with no evidence doesn't count for you either,** and isn't one of the twenty.
+- **When the ledge is too worn** to give the evidence that's wanted, the game goes on from a fresh one.
 - **While a clip is filmed,** the water is frozen, and only the grains in one short stretch move.
 
 ## The rules, and how each is checked
@@ -49,9 +50,9 @@ The brief left these open:
 | The evidence comes from the hops' chances. | Each hop's evidence is the flips that its reverse needs, less its own. A clip's evidence is that of the hops as they're shown, and reversing it changes only the sign. | That the evidence is right as often as its odds say, at 1, 2 and 4 bits. |
 | A review accounts for the clip's evidence. | It has each hop's evidence in the order shown, and its total runs from zero to the clip's evidence. Its drift is the hops with the current less those against it, and its fall and drift add up to that evidence. | That the fall is the height that the grains lost, and that the page shows these figures. |
 | Chevrons mark where the current runs. | Nothing. | That they point downstream in just the gaps where the current adds to a hop's evidence. They're drawn only in the pool, and grains can hide them. |
-| Difficulty is set from the clip's actual evidence. | A call is recorded with its clip's own evidence. The evidence wanted next is less than that if you called the way that it pointed, and more if you didn't, within 1 to 200 bits. The game looks for that much, or else for a blank, though not among the first five clips or just after another. | That the search finds about what it looks for, and how often that's a blank. If no such take is found, as when the ledge is too worn for a large collapse, the nearest is used. |
+| Difficulty is set from the clip's actual evidence. | A call is recorded with its clip's own evidence. Blanks aside, the next clip holds less than that if you called the way that it pointed, down to 1 bit. If you didn't, it holds more, or at least 150 bits, as the first clip does. The game looks for a blank only after five clips, and not just after another. | That the search ends, how often there's a blank, and that the clips settle near what a player can sense. |
 | Clips with no evidence never count against you. | Calling one leaves the scorecard exactly as it was. The card has the answer to every other clip, and to none of those. A clip can be called only once. | That the scores and the threshold on the page are that scorecard's, and that your call on a blank makes no difference to later clips. |
-| A clip's direction doesn't depend on its take. | Each clip is the one take that was found, played the way that one coin fell. The coin is tossed afterward, and is given only the random generator. | That it's fair for blanks, flukes, faint clips, strong ones and first ones, and doesn't follow the toss before. |
+| A clip's direction doesn't depend on its take. | Each clip is the one take that was chosen, played the way that one coin fell. The coin is tossed afterward, and is given only the random generator. | That it's fair for blanks, flukes, faint clips, strong ones and first ones, and doesn't follow the toss before. |
 | The way that a take is timed doesn't mark its start. | Its hops' times are in order and between 0 and 1. A take is one whole trial, which runs for a number of nudges that's fixed beforehand. Those are timed and shown alike from both ends, apart from rounding. A trial's score in the search ignores when its hops came. | That the search goes by that score alone, and that when the hops come is hardly a better guide than guessing, at 0, 2, 8 and 25 bits. |
 | Until you call a clip, only its picture tells you about it. | The game gives the page the current clip once it's been called, and not before. Until then the page gets its film, and a view that reads the clip doesn't compile. | That the page's elements, text and usual attributes are the same for forward and backward clips, blanks and flukes. |
 

@@ -1,4 +1,4 @@
-// One game: a fresh ledge, which wears back as clips are filmed from it and called.
+// One game: a ledge, which wears back as clips are filmed from it and called.
 import random { Rng }
 import ./bed { Bed }
 import ./clip { Clip, Direction }
@@ -6,6 +6,7 @@ import ./falls
 import ./film { Film }
 import ./scorecard { Answer, Scorecard }
 import ./scout
+import ./take { Take }
 
 // A game ends after this many clips with evidence. Those with none are extra.
 pub const length = 20
@@ -38,7 +39,7 @@ pub type Game {
 
 pub fn Game.new(ledge: Int) -> Game {
   claim is_fairly_filmed(result.clip)
-  claim before toss(_) { scout.find_take returned _ }
+  claim before toss(_) { choose_take returned _ }
 
   var rng = random.new(ledge)
   bed = crumbling_ledge(edit rng)
@@ -104,11 +105,11 @@ pub fn Game.advance(edit self) {
     @answer is none and is_fairly_filmed(@clip)
   }
 
-  claim before toss(_) { scout.find_take returned _ }
+  claim before toss(_) { choose_take returned _ }
 
   // It looks for the evidence that the card wants, or else for a blank. It doesn't ask for a blank
   // early on, or just after another.
-  claim before scout.find_take(_, wanted) {
+  claim before choose_take(_, wanted) {
     wanted == old @card.wanted()
       or (wanted == 0 and old @card.answers.size >= warm_up and (old @answer)?.evidence != 0)
   }
@@ -125,8 +126,29 @@ pub fn Game.advance(edit self) {
 
 // The coin is tossed after the take is chosen, so nothing about the take can depend on it.
 fn film(bed: Bed, wanted: Size, edit rng: Rng) -> Frozen<Clip> {
-  filmed = scout.find_take(bed, wanted, edit rng)
+  proved require wanted <= scorecard.strongest
+
+  filmed = choose_take(bed, wanted, edit rng)
   Frozen.of(Clip { filmed, direction: toss(edit rng) })
+}
+
+// A collapse uses up the ledge's face. So if this ledge has no take with about the evidence that's
+// wanted, the game goes on from a fresh one. Nine in ten of those can give the most that's asked.
+fn choose_take(bed: Bed, wanted: Size, edit rng: Rng) -> Take {
+  proved require wanted <= scorecard.strongest
+  claim (result.evidence().abs() - wanted).abs() <= wanted / 4
+  claim last scout.find_take returned found and identical(result, found)
+  claim if falls.has_every_grain(bed) { falls.has_every_grain(result.opening()) }
+
+  var found = scout.find_take(bed, wanted, edit rng)
+  while (found.evidence().abs() - wanted).abs() > wanted / 4 {
+    invariant if falls.has_every_grain(bed) { falls.has_every_grain(found.opening()) }
+
+    fresh = crumbling_ledge(edit rng)
+    found = scout.find_take(fresh, wanted, edit rng)
+  }
+
+  found
 }
 
 // It's told nothing about the take, so it can't depend on that either.
@@ -134,16 +156,18 @@ fn toss(edit rng: Rng) -> Direction {
   if rng.below(2) == 0 { :forward } else { :backward }
 }
 
-// Whether one take was found and one coin was tossed, and the clip is just those two.
+// Whether one take was chosen and one coin was tossed, and the clip is just those two.
 spec fn is_fairly_filmed(clip: Clip) -> Bool {
-  scout.find_take.calls.size == 1
+  choose_take.calls.size == 1
     and toss.calls.size == 1
-    and (any scout.find_take returned found { identical(clip.filmed, found) })
+    and (any choose_take returned chosen { identical(clip.filmed, chosen) })
     and (any toss returned way { clip.direction == way })
 }
 
-// The first clip should be an obvious one, so this waits for a tall column to start giving way.
+// A fresh ledge that's ready for a large collapse, with a tall column starting to give way.
 fn crumbling_ledge(edit rng: Rng) -> Bed {
+  claim falls.has_every_grain(result)
+
   var bed = falls.fresh_ledge()
   falls.erode(edit bed, 40, edit rng)
   for _ in 0..200 {
