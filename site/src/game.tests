@@ -130,3 +130,18 @@ test "time passes between clips, even once the ledge is half worn" {
   expect takes[..takes.size - 1].any(filmed => filmed.water.lip <= falls.ledge_width / 2)
   for i in 1..takes.size { expect takes[i].opening() != takes[i - 1].closing() }
 }
+
+// How many columns have a different grain on top in the two beds.
+fn changes(one: Bed, other: Bed) -> Int {
+  List.filled_by(falls.width, i => one.columns[i].last() != other.columns[i].last()).count(it => it)
+}
+
+test "whoever plays, each clip opens on a bed that's far from the last clip's, at either end" {
+  set_time_limit(120s)
+  takes = played(each(0..12), each(1, 4, 12, 40)).rounds.map(round => round.clip.filmed)
+  for i in 1..takes.size {
+    for earlier in [takes[i - 1].opening(), takes[i - 1].closing()] {
+      expect changes(earlier, takes[i].opening()) >= 20
+    }
+  }
+}
