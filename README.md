@@ -67,8 +67,6 @@ A few hints of direction remain that the evidence doesn't count. These figures a
   blank clips there's no such lean.
 - The water pours where the lip was at the true start. The lip ends up elsewhere in about half of the
   clips over 60 bits, and in almost none under 4.
-- Once half of the ledge is gone, each take starts just where the last one ended. That happened in
-  one game out of thirty.
 
 ## The code
 

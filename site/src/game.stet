@@ -14,6 +14,10 @@ pub const length = 20
 // The player first meets a clip with no evidence after this many others.
 const warm_up = 5
 
+// The water works for this many sweeps between clips. If a take began where the last one ended, its
+// first picture would give its direction away.
+const interval = 10
+
 // A clip holds a still for every hop, so it's shared and not copied.
 pub data Round { clip: Frozen<Clip>, answer: Answer }
 
@@ -118,7 +122,7 @@ pub fn Game.advance(edit self) {
   if @is_over() { return }
 
   var bed = copy @clip.filmed.closing()
-  let_time_pass(edit bed, edit @rng)
+  falls.erode(edit bed, interval, edit @rng)
   is_blank = @card.answers.size >= warm_up and last.evidence != 0 and @rng.below(6) == 0
   @clip = film(bed, if is_blank { 0 } else { @card.wanted() }, edit @rng)
   @answer = none
@@ -177,9 +181,4 @@ fn crumbling_ledge(edit rng: Rng) -> Bed {
   }
 
   bed
-}
-
-// Half of the ledge is spared, so that there's always a face left to collapse.
-fn let_time_pass(edit bed: Bed, edit rng: Rng) {
-  if falls.water_over(bed).lip > falls.ledge_width / 2 { falls.erode(edit bed, 10, edit rng) }
 }
