@@ -1,5 +1,6 @@
 import ./bed { Bed }
-import ./game { played }
+import ./falls
+import ./game { Game, peek, played }
 import ./motion { are_close }
 import ./take { tumble }
 
@@ -52,4 +53,9 @@ test "a backward film looks just as it would if the grains had really hopped tha
       expect look_alike(backward.sprites(frame), real.sprites(frame))
     }
   }
+}
+
+test "run backward, a large collapse opens with the water at the ledge's lip, as it does forward" {
+  backward = Clip { filmed: peek(Game(0)).filmed, direction: :backward }
+  expect Film(backward).water.lip == falls.water_over(backward.shown().opening()).lip
 }
