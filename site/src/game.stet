@@ -38,6 +38,9 @@ pub type Game {
   claim @card.answers == @rounds.map(round => round.answer).filter(answer => answer.evidence != 0)
   // The evidence that the clip really holds follows the calls, however worn the ledge is.
   claim if @answer is none and @clip.evidence() != 0 { @card.is_next_step(@clip.evidence().abs()) }
+  // The water is where it would be if either end of the clip were the start.
+  claim @clip.filmed.water == falls.water_over(@clip.filmed.opening())
+  claim @clip.filmed.water == falls.water_over(@clip.filmed.closing())
   // No grain appears or vanishes between one clip and the next.
   claim falls.has_every_grain(@clip.filmed.opening())
 
