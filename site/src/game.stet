@@ -143,12 +143,13 @@ fn film(bed: Bed, wanted: Size, edit rng: Rng) -> Frozen<Clip> {
 // wanted, the game goes on from a fresh one. Nine in ten of those can give the most that's asked.
 fn choose_take(bed: Bed, wanted: Size, edit rng: Rng) -> Take {
   proved require wanted <= scorecard.strongest
-  claim (result.evidence().abs() - wanted).abs() <= wanted / 4
+  claim is_usable(result, wanted) and result.water == falls.water_over(result.opening())
   claim last scout.find_take returned found and identical(result, found)
   claim if falls.has_every_grain(bed) { falls.has_every_grain(result.opening()) }
 
   var found = scout.find_take(bed, wanted, edit rng)
-  while (found.evidence().abs() - wanted).abs() > wanted / 4 {
+  while not is_usable(found, wanted) {
+    invariant found.water == falls.water_over(found.opening())
     invariant if falls.has_every_grain(bed) { falls.has_every_grain(found.opening()) }
 
     fresh = crumbling_ledge(edit rng)
@@ -156,6 +157,12 @@ fn choose_take(bed: Bed, wanted: Size, edit rng: Rng) -> Take {
   }
 
   found
+}
+
+// The search returns its best take even if that's a poor one.
+fn is_usable(found: Take, wanted: Size) -> Bool {
+  (found.evidence().abs() - wanted).abs() <= wanted / 4
+    and found.water == falls.water_over(found.closing())
 }
 
 // It's told nothing about the take, so it can't depend on that either.

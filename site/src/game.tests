@@ -126,7 +126,7 @@ test "missing every blank clip gives the same clips and the same card as getting
 
 // Otherwise a clip that opens on the picture that the last one closed on must be running forward.
 test "time passes between clips, even once the ledge is half worn" {
-  takes = played(0, 4).rounds.map(round => round.clip.filmed)
+  takes = played(15, 1).rounds.map(round => round.clip.filmed)
   expect takes[..takes.size - 1].any(filmed => filmed.water.lip <= falls.ledge_width / 2)
   for i in 1..takes.size { expect takes[i].opening() != takes[i - 1].closing() }
 }

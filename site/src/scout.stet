@@ -18,7 +18,7 @@ type Nudges = Int where 1 <= it <= 1_000_000
 data Cue { move: Move, nudge: Int }
 
 // A run of the simulation, which is much cheaper to keep than a Take.
-type Trial { nudges: Nudges, cues: List<Cue>, evidence: Int }
+type Trial { nudges: Nudges, cues: List<Cue>, evidence: Int, moves_lip: Bool }
   claim every cue in @cues { 0 <= cue.nudge < @nudges }
   claim every later in 0..@cues.size {
     every earlier in 0..later { @cues[earlier].nudge < @cues[later].nudge }
@@ -26,7 +26,7 @@ type Trial { nudges: Nudges, cues: List<Cue>, evidence: Int }
 
 // `wanted` is in bits. If no run has that much, this returns the nearest that it saw.
 pub fn find_take(bed: Bed, wanted: Size, edit rng: Rng) -> Take {
-  claim result.opening() == bed
+  claim result.opening() == bed and result.water == falls.water_over(bed)
 
   // The take is a whole trial, with nothing trimmed or retimed afterward.
   claim last Trial.replayed returned found and identical(result, found)
@@ -88,17 +88,20 @@ pub proof fn nudges_are_timed_alike_both_ways(nudge: Int, nudges: Nudges) {
 // In a settled pool that isn't so, and flukes are too common, so they're asked for at those odds.
 fn is_fluke(bits: Size, edit rng: Rng) -> Bool { rng.chance(1.0 / (1.0 + F64(bits).exp2())) }
 
-// A faint clip should be a few jostling grains, and neither a still picture nor a swarm.
+// A faint clip should be a few jostling grains, and neither a still picture nor a swarm. The lip
+// has to end where it began, since the water is frozen there, and would otherwise mark the start.
 fn Trial.distance_from(self, target: Int) -> Int {
   most_hops = 10 + target.abs() / 4
-  is_watchable = fewest_hops <= @cues.size <= most_hops
+  is_watchable = fewest_hops <= @cues.size <= most_hops and not @moves_lip
   (@evidence - target).abs() + (if is_watchable { 0 } else { 1000 })
 }
 
-// A trial is judged by how many hops it has and what they add up to, and never by when they came.
-// So its reverse would be judged the same, if the opposite evidence were wanted.
+// A trial is judged by how many hops it has, what they add up to and whether the lip moved, and
+// never by when they came. So its reverse would be judged the same, if the opposite evidence were
+// wanted.
 pub proof fn a_reverse_is_judged_alike(trial: Trial, other: Trial, wanted: Size) {
   require other.cues.size == trial.cues.size and other.evidence == -trial.evidence
+  require other.moves_lip == trial.moves_lip
   claim if trial.distance_from(wanted) returns distance { other.distance_from(-wanted) == distance }
 }
 
@@ -135,7 +138,7 @@ fn run_for(nudges: Nudges, opening: Bed, water: Water, stretch: Stretch, edit rn
     bed.hop(move)
   }
 
-  Trial { nudges, cues, evidence }
+  Trial { nudges, cues, evidence, moves_lip: falls.water_over(bed) != water }
 }
 
 // The face of the ledge is narrow, so it gets more than its share of the trials.

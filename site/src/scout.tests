@@ -8,7 +8,7 @@ fn worn_bed(edit rng: Rng) -> Bed {
 }
 
 test "a take holds the evidence that was wanted, and starts from the bed as it is" {
-  var rng = random.new(3)
+  var rng = random.new(each(0, 2, 5))
   bed = worn_bed(edit rng)
   for wanted in [0, 1, 2, 3, 4, 6, 9, 15, 25] {
     found = find_take(bed, wanted, edit rng)
@@ -16,6 +16,15 @@ test "a take holds the evidence that was wanted, and starts from the bed as it i
     expect found.hops.size >= fewest_hops
     expect found.opening() == bed
   }
+}
+
+// The column behind the lip is one grain from giving way, and the pool below it is flat.
+test "a take holds less than was wanted, sooner than move the lip" {
+  var rng = random.new(3)
+  bed = worn_bed(edit rng)
+  expect bed.columns[23..28].map(column => column.size) == [22, 21, 4, 4, 4]
+  found = find_take(bed, 25, edit rng)
+  expect 0 < found.evidence() < 23 and falls.water_over(found.closing()) == found.water
 }
 
 test "a take is still found when none can hold as much as was wanted" {
