@@ -66,6 +66,7 @@ test "every clip is listed, and can be watched again after the list is sorted" {
   expect rows.any(row => row.contains(" 0 Not counted "))
   expect rows.any(row => row.contains(" Fluke "))
   expect rows.size == twin.rounds.size
+  expect rows[rows.size - 1].starts_with("20 ")
   for i, round in twin.rounds {
     (bits, truth) = (round.clip.filmed.evidence(), round.clip.direction.label)
     result = if bits > 0 { "Right" } else if bits < 0 { "Fluke" } else { "Not counted" }
