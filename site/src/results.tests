@@ -1,5 +1,5 @@
 import test_tabs { css, role }
-import ./visit { finish_game, start_game }
+import ./visit { finish_game, start_game, wait_for_lead_in }
 
 with test_tabs
 
@@ -83,4 +83,31 @@ test "every clip is listed, and can be watched again after the list is sorted" {
   expect tab.has_text(css("dialog"), "which makes {second.filmed.evidence()} bits")
   tab.press("escape")
   expect tab.count(css("dialog")) == 0
+}
+
+test "each clip is listed and watched again under the number that it was played under" {
+  set_time_limit(180s)
+  tab = start_game(each(2, 8))
+  var headings = List<Text>()
+  loop {
+    headings.extend(tab.texts(css(".eyebrow")))
+    tab.click("Forward")
+    if tab.is_visible("See your results") { break }
+    tab.click("Next clip")
+    wait_for_lead_in()
+  }
+
+  tab.click("See your results")
+  rows = tab.texts(css(".history tbody tr")).map(row => row.split(' ').list().map(it => "{it}"))
+  expect rows.any(row => row[1] == "0")
+  expect rows.map(row => "Clip {row[0]} of 20") == headings
+  for i, row in rows {
+    tab.click(css(".history tbody tr:nth-child({i + 1}) button"))
+    expect tab.texts(css("dialog h2")) == ["Clip {row[0]}"]
+    expect tab.has_text(
+      css("dialog"),
+      if row[1] == "0" { "no evidence" } else { "makes {row[1]} bit" },
+    )
+    tab.click("Close")
+  }
 }
