@@ -36,7 +36,8 @@ The brief left these open:
   difficulty and your threshold go by whether you followed the evidence.
 - **Your threshold** is the evidence at which you're right three times in four. Twenty calls place it
   only to within a factor of two or so, and the page gives that range.
-- **A clip with no evidence doesn't count for you either,** and isn't one of the twenty.
+- **A clip with no evidence doesn't count for you either,** and isn't one of the twenty. It has the
+  same number as the clip after it.
 - **When the ledge is too worn** to give the evidence that's wanted, the game goes on from a fresh one.
 - **While a clip is filmed,** the water is frozen, and only the grains in one short stretch move.
 

@@ -8,13 +8,16 @@ import ./projector
 import ./review { Review }
 import ./scorecard { Outcome }
 
-data Row { number: Int, bits: Int, truth: Text, call: Text, outcome: Outcome }
+// `place` is the round's index, and `number` is the one that the clip was played under. A blank isn't
+// one of the twenty, so it shares its number with the clip after it.
+data Row { place: Int, number: Int, bits: Int, truth: Text, call: Text, outcome: Outcome }
 Row is fields.Fields
 
-fn row_for(number: Int, round: Round) -> Row {
-  answer = round.answer
+fn row_for(rounds: [Round], place: Int) -> Row {
+  answer = rounds[place].answer
   Row {
-    number,
+    place,
+    number: 1 + rounds[..place].count(round => round.answer.evidence != 0),
     bits: answer.bits(),
     truth: answer.truth.label,
     call: answer.call.label,
@@ -23,9 +26,8 @@ fn row_for(number: Int, round: Round) -> Row {
 }
 
 pub view History(rounds: List<Round>) {
-  // The number of the clip that's being watched.
-  var watching: Int? = none
-  live rows = List.filled_by(rounds.size, i => row_for(i + 1, rounds[i]))
+  var watching: Row? = none
+  live rows = List.filled_by(rounds.size, place => row_for(rounds, place))
   live columns = [
     data_table.actions_column("Watch", width: 48),
     data_table.column("number", "Clip", width: 76, numeric: true),
@@ -34,10 +36,10 @@ pub view History(rounds: List<Round>) {
     data_table.column("truth", "It ran", width: 104),
     data_table.column("call", "You said", width: 104),
   ]
-  live table = data_table.table(@rows, row => "{row.number}", @columns, is_paged: false)
+  live table = data_table.table(@rows, row => "{row.place}", @columns, is_paged: false)
 
-  fn watch(number: Int) {
-    @watching = number
+  fn watch(row: Row) {
+    @watching = row
     projector.play_from_start()
   }
 
@@ -47,8 +49,8 @@ pub view History(rounds: List<Round>) {
         "outcome" => <span class="result outcome-{row.outcome.name}">{row.outcome.label}</span>
         "actions" => <button
           class="ghost icon small"
-          aria-label="Watch clip {row.number}"
-          on.click={watch(row.number)}
+          aria-label="Watch {if row.bits == 0 { "blank clip" } else { "clip" }} {row.number}"
+          on.click={watch(row)}
         >
           <Icon name={icons.play}/>
         </button>
@@ -56,13 +58,13 @@ pub view History(rounds: List<Round>) {
       }
     }
   </data_table.Table>
-  if @watching is some(number) {
-    <dialog.Dialog class="rewatch" aria-label="Clip {number}" on.close={@watching = none}>
+  if @watching is some(row) {
+    <dialog.Dialog class="rewatch" aria-label="Clip {row.number}" on.close={@watching = none}>
       <header>
-        <h2>"Clip {number}"</h2>
+        <h2>"Clip {row.number}"</h2>
         <button class="ghost" on.click={@watching = none}>"Close"</button>
       </header>
-      <Review called={rounds[number - 1].clip}/>
+      <Review called={rounds[row.place].clip}/>
     </dialog.Dialog>
   }
 }

@@ -67,10 +67,12 @@ test "every clip is listed, and can be watched again after the list is sorted" {
   expect rows.any(row => row.contains(" Fluke "))
   expect rows.size == twin.rounds.size
   expect rows[rows.size - 1].starts_with("20 ")
+  var number = 1
   for i, round in twin.rounds {
     (bits, truth) = (round.clip.filmed.evidence(), round.clip.direction.label)
     result = if bits > 0 { "Right" } else if bits < 0 { "Fluke" } else { "Not counted" }
-    expect rows[i] == "{i + 1} {bits.abs()} {result} {truth} {round.answer.call.label}"
+    expect rows[i] == "{number} {bits.abs()} {result} {truth} {round.answer.call.label}"
+    if bits != 0 { number += 1 }
   }
 
   tab.click("Watch clip 1")
@@ -101,8 +103,8 @@ test "each clip is listed and watched again under the number that it was played 
   rows = tab.texts(css(".history tbody tr")).map(row => row.split(' ').list().map(it => "{it}"))
   expect rows.any(row => row[1] == "0")
   expect rows.map(row => "Clip {row[0]} of 20") == headings
-  for i, row in rows {
-    tab.click(css(".history tbody tr:nth-child({i + 1}) button"))
+  for row in rows {
+    tab.click(if row[1] == "0" { "Watch blank clip {row[0]}" } else { "Watch clip {row[0]}" })
     expect tab.texts(css("dialog h2")) == ["Clip {row[0]}"]
     expect tab.has_text(
       css("dialog"),
