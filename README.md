@@ -56,7 +56,7 @@ The brief left these open:
 | A clip's direction doesn't depend on its take. | Each clip is the one take that was chosen, played the way that one coin fell. The coin is tossed afterward, and is given only the random generator. | That it's fair for blanks, flukes, faint clips, strong ones and first ones, and doesn't follow the toss before. |
 | The way that a take is timed doesn't mark its start. | Its hops' times are in order and between 0 and 1. A take is one whole trial, which runs for a number of nudges that's fixed beforehand. Those are timed and shown alike from both ends, apart from rounding. A trial's score in the search ignores when its hops came. | That the search goes by that score alone, and that when the hops come is hardly a better guide than guessing, at 0, 2, 8 and 25 bits. |
 | The water doesn't mark a clip's start. | In every clip of a game, it pours over the lip of the first still, and over that of the last. | That it's painted the same throughout. |
-| Until you call a clip, only its picture tells you about it. | The game gives the page the current clip once it's been called, and not before. Until then the page gets its film, and a view that reads the clip doesn't compile. | That the page's elements, text and usual attributes are the same for forward and backward clips, blanks and flukes. |
+| Until you call a clip, only its picture tells you about it. | The game gives the page the current clip once it's been called, and not before. Until then the page gets its film, and a view that reads the clip, or calls it in a copy of the game, doesn't compile. | That the page's elements, text and usual attributes are the same for forward and backward clips, blanks and flukes. |
 
 Most of the proofs are about calls that return, and none says what's drawn. That a hop is allowed is
 checked at run time where a trial is replayed or the waterfall is wound back. The threshold's estimate

@@ -8,8 +8,8 @@ import ./projector
 import ./review { Review }
 import ./scorecard { Outcome }
 
-// `place` is the round's index, and `number` is the one that the clip was played under. A blank isn't
-// one of the twenty, so it shares its number with the clip after it.
+// `place` is the round's index, and `number` is the one that the clip was played under. A blank
+// isn't one of the twenty, so it shares its number with the clip after it.
 data Row { place: Int, number: Int, bits: Int, truth: Text, call: Text, outcome: Outcome }
 Row is fields.Fields
 
