@@ -48,7 +48,7 @@ The brief left these open:
 | A reversed clip has exactly the same frames in the opposite order. | A backward film is the forward film with its frames reversed, and the same scenery, water and camera. | That the page plays those frames from the first, in order and at an even pace, that nothing but the grains moves, and that a reversed hop moves just as a real one would. |
 | No grain appears or vanishes. | Every hop keeps each grain. Every still of every clip in a game has just the grains that the ledge began with, and so does the live waterfall, however it's wound. Each frame lists just those grains. A grain with any part in view is among those to paint, if the camera is within 1,000 grains of the scene. | That they're painted, each in its place and color, even at the close-up's edge, and that those that move stay in the picture. |
 | Every hop has a possible reverse. | The reverse is allowed, carries the same grain, restores the bed, and takes a finite number of flips. Only those flips decide whether a nudged grain hops. A reversed take is one that the water could have made. | That the coins are fair, and that every gap is nudged equally often both ways. |
-| The evidence comes from the hops' chances. | Each hop's evidence is the flips that its reverse needs, less its own. A clip's evidence is that of the hops as they're shown, and reversing it changes only the sign. | That the evidence is right as often as its odds say, at 1, 2 and 4 bits. |
+| The evidence comes from the hops' chances. | Each hop's evidence is the flips that its reverse needs, less its own, under the water that it was made in. A clip's evidence is that of the hops as they're shown, and reversing it changes only the sign. | That the evidence is right as often as its odds say, at 1, 2 and 4 bits. |
 | A review accounts for the clip's evidence. | It has each hop's evidence in the order shown, and its total runs from zero to the clip's evidence. Its drift is the hops with the current less those against it, and its fall and drift add up to that evidence. | That the fall is the height that the grains lost, and that the page shows these figures. |
 | Chevrons mark where the current runs. | Nothing. | That they point downstream in just the gaps where the current adds to a hop's evidence. They're drawn only in the pool, and grains can hide them. |
 | Difficulty is set from the clip's actual evidence. | A call is recorded with its clip's own evidence. Blanks aside, the next clip holds less than that if you called the way that it pointed, down to 1 bit. If you didn't, it holds more, or at least 150 bits, as the first clip does. The game looks for a blank only after five clips, and not just after another. | That the search ends, how often there's a blank, and that the clips settle near what a player can sense. |

@@ -34,6 +34,9 @@ pub fn find_take(bed: Bed, wanted: Size, edit rng: Rng) -> Take {
     any run_for returned trial { identical(trial, chosen) }
   }
 
+  // Every trial runs on this bed, and under the water that the take's evidence is counted by.
+  claim before run_for(_, from, under) { from == bed and under == falls.water_over(bed) }
+
   water = falls.water_over(bed)
   target = if is_fluke(wanted, edit rng) { -wanted } else { wanted }
   var best = run_trial(bed, water, wanted, edit rng)
