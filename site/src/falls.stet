@@ -30,7 +30,8 @@ pub spec fn has_every_grain(bed: Bed) -> Bool {
 
 // Where the water pours, now that the ledge has worn to this shape.
 pub fn water_over(bed: Bed) -> Water {
-  Water { lip: bed.columns.find_where(column => column.size <= ledge_height - wear) else 0 }
+  lip = bed.columns.find_where(column => column.size <= ledge_height - wear)
+  Water { lip: lip else panic("there are too few grains to fill every column") }
 }
 
 // A run of neighboring gaps.
