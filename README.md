@@ -17,6 +17,22 @@ It's written in Stet, whose pages are experimental. It has been tried only in Ch
     stet test --thorough --scripts    # runs the tests, which need Node 22.15 and Chromium
     stet release                      # writes the site to site/dist
 
+## Questions for the owner
+
+The brief doesn't settle these.
+
+- **Should a game survive a reload?** Today it's lost, along with its list of clips. The ledge and the
+  calls would be enough to bring it back.
+- **Should a replayed ledge count toward your best?** It does, though reloading a link with `?ledge=`
+  gives you clips whose answers you've seen.
+- **Should a lucky guesser get a threshold?** About one game of pure guesses in nine is given one,
+  typically near 75 bits. A stricter test would also turn away more of the weakest real players.
+- **Are the [hints that remain](#hints-that-the-evidence-doesnt-count) acceptable?** To remove them, the grains
+  would all be one color, each clip would have its own ledge, and the hops would be retimed.
+- **Should the waterfall stay at the ledge's face?** The lip is the first column that has lost two
+  grains. In about one game in 500, that's a pothole far upstream, and the water pours there. The
+  evidence is still exact.
+
 ## How evidence is counted
 
 A nudged grain hops to the next column only if some number of coin flips all come up heads, and it
@@ -55,18 +71,26 @@ The brief left these open:
 | Clips with no evidence never count against you. | Calling one leaves the scorecard exactly as it was. The card has the answer to every other clip, and to none of those. A clip can be called only once. | That the scores and the threshold on the page are that scorecard's, and that your call on a blank makes no difference to later clips. |
 | A clip's direction doesn't depend on its take. | Each clip is the one take that was chosen, played the way that one coin fell. The coin is tossed afterward, and is given only the random generator. | That it's fair for blanks, flukes, faint clips, strong ones and first ones, and doesn't follow the toss before. |
 | The way that a take is timed doesn't mark its start. | Its hops' times are in order and between 0 and 1. A take is one whole trial, which runs for a number of nudges that's fixed beforehand. Those are timed and shown alike from both ends, apart from rounding. A trial's score in the search ignores when its hops came. | That the search goes by that score alone, and that when the hops come is hardly a better guide than guessing, at 0, 2, 8 and 25 bits. |
+| A clip doesn't open where the last one closed. | Nothing. | That at least a quarter of the columns have a new grain on top. |
 | The water doesn't mark a clip's start. | In every clip of a game, it pours over the lip of the first still, and over that of the last. | That it's painted the same throughout. |
 | Until you call a clip, only its picture tells you about it. | The game gives the page the current clip once it's been called, and not before. Until then the page gets its film, and a view that reads the clip, or calls it in a copy of the game, doesn't compile. | That the page's elements, text and usual attributes are the same for forward and backward clips, blanks and flukes. |
 
 Most of the proofs are about calls that return, and none says what's drawn. That a hop is allowed is
-checked at run time where a trial is replayed or the waterfall is wound back. The threshold's estimate
-is only tested, against simulated players. Page tests play whole games, and read back the figures,
-the charts and the canvas's pixels.
+checked at run time where a trial is replayed or the waterfall is wound back. A take's evidence and
+its lip are checked for every clip, and the game searches again until they suit. The threshold's
+estimate is only tested, against simulated players. Page tests play whole games, and read back the
+figures, the charts and the canvas's pixels.
 
-A few hints of direction remain that the evidence doesn't count. These figures are from simulated games:
+### Hints that the evidence doesn't count
 
-- Where there's evidence, hops come slightly early, which would call about 53% of clips right. In
+These figures are from 600 simulated games.
+
+- Where there's evidence, hops come slightly early, which would call up to 54% of clips right. In
   blank clips there's no such lean.
+- The rock's colored bands are tidier at the true start. That would call 51% of blanks right, 56% of
+  clips of 4 to 15 bits, and 90% or more of stronger ones.
+- A clip is usually filmed soon after the last, on the same ledge. Someone who remembered the height
+  of every column could call 56% of blanks right, and 64% of flukes.
 
 ## The code
 
