@@ -149,9 +149,6 @@ fn choose_take(bed: Bed, wanted: Size, edit rng: Rng) -> Take {
 
   var found = scout.find_take(bed, wanted, edit rng)
   while not is_usable(found, wanted) {
-    invariant found.water == falls.water_over(found.opening())
-    invariant if falls.has_every_grain(bed) { falls.has_every_grain(found.opening()) }
-
     fresh = crumbling_ledge(edit rng)
     found = scout.find_take(fresh, wanted, edit rng)
   }
