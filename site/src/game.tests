@@ -145,3 +145,33 @@ test "whoever plays, each clip opens on a bed that's far from the last clip's, a
     }
   }
 }
+
+// A number that changes if any hop of any clip does, or its time or the grain that makes it.
+fn fingerprint(game: Game) -> Int {
+  var print = 0
+  for round in game.rounds {
+    shown = round.clip.shown()
+    for i, hop in shown.hops {
+      when = (hop.time * 1e6).round().to_int_clamped()
+      for part in [shown.stills[i].mover(hop.move), hop.move.from, hop.move.to, when] {
+        print = (print * 31 + part) % 1_000_000_007
+      }
+    }
+  }
+
+  print
+}
+
+// Links are shared, and ledges are remembered by their numbers. So if this fails, mend the code.
+test "a ledge and its calls give the clips, scores and threshold that they always have" {
+  (ledge, senses, print, scores, bits) = each(
+    (11, 6, 192_134_175, (16, 20), "5.9"),
+    (11, 1, 533_553_275, (17, 17), "1.7"),
+    (0, 60, 929_255_749, (14, 20), "75.4"),
+  )
+  game = played(ledge, senses)
+  found = threshold.estimate(game.card) else panic("there's an estimate")
+  expect fingerprint(game) == print
+  expect (game.card.player_score(), game.card.ideal_score()) == scores
+  expect found.likeliest.threshold().to_fixed(1) == bits
+}
