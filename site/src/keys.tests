@@ -1,4 +1,4 @@
-import test_tabs { css, wait }
+import test_tabs { BrowserTab, css, wait }
 import ./visit { ledge_opening, start_game, wait_for_lead_in }
 
 with test_tabs
@@ -39,4 +39,35 @@ test "the arrows don't call a clip while the help is open, and do once it's clos
   expect tab.is_visible("Clip 1 of 20")
   tab.press("left")
   expect tab.count(css(".verdict")) == 1
+}
+
+fn hold_for(tab: BrowserTab, key: Str, time: Duration) {
+  for _ in 0..time.ms() / 100 {
+    wait(100ms)
+    tab.key_repeat(key)
+  }
+}
+
+test "an arrow that's held from one clip doesn't call the next, until it's pressed again" {
+  set_time_limit(120s)
+  tab = start_game(11)
+  tab.key_down("right")
+  tab.press("n")
+  hold_for(tab, "right", 5s)
+  expect tab.texts(css(".eyebrow")) == ["Clip 2 of 20"]
+  expect tab.texts(css(".scores dd"))[0] == "0 of 1"
+  tab.key_up("right")
+  tab.press("right")
+  expect tab.texts(css(".scores dd"))[0] == "1 of 2"
+}
+
+test "after a call, a held arrow moves the scrubber" {
+  (key, frame) = each(("right", "106"), ("left", "94"))
+  tab = start_game(11)
+  tab.press(key)
+  tab.type("Frame", "100")
+  tab.focus("Frame")
+  tab.key_down(key)
+  hold_for(tab, key, 500ms)
+  expect tab.value("Frame") == frame
 }
