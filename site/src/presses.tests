@@ -1,0 +1,69 @@
+// Which presses count, whatever they're made with.
+import test_tabs { BrowserTab, becomes_true, css, wait }
+import ./clip { Direction }
+import ./visit { start_game }
+
+with test_tabs
+
+type Tool = arrow | mouse | finger
+
+data Spot { x: F64, y: F64 }
+
+// A point in the window, given as shares of the way across a control and down it.
+fn spot_on(tab: BrowserTab, target: Str, across: F64 = 0.5, down: F64 = 0.5) -> Spot {
+  box = tab.bounding_box(target)
+  Spot { x: box.x + across * box.width, y: box.y + down * box.height }
+}
+
+fn arrow_for(way: Direction) -> Str {
+  if way == :forward { "right" } else { "left" }
+}
+
+// This presses whatever is at the spot, as a person does.
+fn put_down(tab: BrowserTab, tool: Tool, way: Direction, spot: Spot) {
+  page = tab.bounding_box(css("html"))
+  match tool {
+    :arrow => tab.key_down(arrow_for(way))
+    :mouse => {
+      tab.point_at(css("html"), spot.x - page.x, spot.y - page.y)
+      tab.pointer_down()
+    }
+    :finger => tab.finger_down(css("html"), spot.x - page.x, spot.y - page.y)
+  }
+}
+
+fn lift(tab: BrowserTab, tool: Tool, way: Direction) {
+  match tool {
+    :arrow => tab.key_up(arrow_for(way))
+    :mouse => tab.pointer_up()
+    :finger => tab.finger_up()
+  }
+}
+
+test "a press that's made before a clip begins never calls it, and one that's made after does" {
+  set_time_limit(120s)
+  (tool, way) = (each(Tool.arrow, Tool.mouse, Tool.finger), each(Direction.all))
+  tab = start_game(11)
+  spot = spot_on(tab, way.label)
+  tab.press("left")
+
+  // The press is made during the last clip's verdict, or else this far into the lead-in.
+  delays: List<Duration?> = [none, 0ms, 400ms]
+  for i, delay in delays {
+    if delay is none { put_down(tab, tool, way, spot) }
+    tab.press("n")
+    if delay is some(time) {
+      wait(time)
+      put_down(tab, tool, way, spot)
+    }
+
+    expect tab.is_disabled(way.label) and becomes_true(1s, () => tab.is_enabled(way.label))
+    if tool == :arrow { tab.key_repeat(arrow_for(way)) }
+    lift(tab, tool, way)
+    expect tab.count(css(".dot")) == i + 1
+
+    put_down(tab, tool, way, spot)
+    lift(tab, tool, way)
+    expect tab.count(css(".dot")) == i + 2
+  }
+}
