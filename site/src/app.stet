@@ -3,12 +3,13 @@ import widgets/toasts
 import ./help { Help }
 import ./keys
 import ./play { Play }
+import ./presses
 import ./results { Results }
 import ./session
 import ./welcome { Welcome }
 
 view Page() {
-  <div class="page dark" on.keydown={keys.press(event)}>
+  <div class="page dark" on.keydown={keys.press(event)} on.pointerdown={presses.note_pointer_down()}>
     <header class="masthead">
       <h1>
         <span class="way-forward">"Forward"</span>" or "<span class="way-backward">"Backward"</span>

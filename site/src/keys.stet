@@ -30,6 +30,8 @@ fn applies(shortcut: Shortcut) -> Bool {
 pub fn press(event: KeyEvent) {
   shortcut = @listener.press(event, @commands) else return
   match shortcut {
+    // A key that's being held went down before this clip began.
+    :call_backward | :call_forward if event.repeat => {}
     :call_backward => session.call(:backward)
     :call_forward => session.call(:forward)
     :watch_again => projector.play_from_start()

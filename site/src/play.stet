@@ -4,6 +4,7 @@ import widgets/shortcuts
 import ./clip { Direction }
 import ./film { Film }
 import ./game { Game }
+import ./presses
 import ./projector
 import ./review { Review }
 import ./scorecard { Scorecard }
@@ -76,7 +77,7 @@ view CallButton(direction: Direction, keys: shortcuts.Keys, children: view()) {
     class="way-{direction.name}"
     aria-label={direction.label}
     disabled={not session.can_call}
-    on.click={session.call(direction)}
+    on.click={if presses.is_in_time(event) { session.call(direction) }}
   >
     children()
     {direction.label}

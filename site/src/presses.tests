@@ -67,3 +67,9 @@ test "a press that's made before a clip begins never calls it, and one that's ma
     expect tab.count(css(".dot")) == i + 2
   }
 }
+
+test "a call's button can be pressed from the keyboard, with no pointer going down" {
+  tab = start_game(11)
+  tab.press_in("Forward", each("enter", "space"))
+  expect tab.is_visible("It ran backward, and you said forward.")
+}
