@@ -73,3 +73,31 @@ test "a call's button can be pressed from the keyboard, with no pointer going do
   tab.press_in("Forward", each("enter", "space"))
   expect tab.is_visible("It ran backward, and you said forward.")
 }
+
+// Presses at one spot, and then 150 ms later at another.
+fn press_twice(tab: BrowserTab, tool: Tool, first: Spot, second: Spot) {
+  for (spot, pause) in [(first, 150ms), (second, 0ms)] {
+    put_down(tab, tool, :forward, spot)
+    lift(tab, tool, :forward)
+    wait(pause)
+  }
+}
+
+// Stet itself drops a second tap that lands on just the same spot, but a thumb isn't so exact.
+test "on a phone held sideways, a double tap on the bottom of a call leaves its verdict showing" {
+  set_time_limit(120s)
+  (call, verdict) = each(
+    ("Forward", "It ran backward, and you said forward."),
+    ("Backward", "It ran backward, as you said."),
+  )
+  slip = each(0.0, 30.0)
+  tab = start_game(11)
+  tab.resize(844, 390)
+  bottom = spot_on(tab, call, down: 1.0)
+  first = Spot { ..bottom, y: bottom.y - 15.0 }
+  press_twice(tab, :finger, first, Spot { ..first, x: first.x + slip })
+  expect tab.is_visible(verdict)
+  wait(1s)
+  tab.tap("Next clip")
+  expect tab.is_visible("Clip 2 of 20")
+}
