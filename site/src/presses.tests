@@ -1,7 +1,7 @@
 // Which presses count, whatever they're made with.
 import test_tabs { BrowserTab, becomes_true, css, wait }
 import ./clip { Direction }
-import ./visit { start_game }
+import ./visit { call_every_clip, start_game, wait_for_lead_in }
 
 with test_tabs
 
@@ -100,4 +100,49 @@ test "on a phone held sideways, a double tap on the bottom of a call leaves its 
   wait(1s)
   tab.tap("Next clip")
   expect tab.is_visible("Clip 2 of 20")
+}
+
+// The second press slips down the button, toward where Next clip appears.
+test "at any size, a double tap or a double click on either call leaves its verdict showing" {
+  set_time_limit(120s)
+  (width, height) = each((320, 568), (390, 800), (667, 375), (844, 390), (1024, 500), (1280, 800))
+  tab = start_game(11)
+  tab.resize(width, height)
+  for tool in [Tool.mouse, Tool.finger] {
+    for way in Direction.all {
+      first = spot_on(tab, way.label, across: 0.3, down: 0.6)
+      press_twice(tab, tool, first, spot_on(tab, way.label, across: 0.6, down: 0.95))
+      expect tab.count(css(".verdict")) == 1
+      box = tab.bounding_box(css(".verdict"))
+      expect box.y >= 0.0 and box.y + box.height <= F64(height)
+      tab.press("n")
+      wait_for_lead_in()
+    }
+  }
+}
+
+test "N and Enter go on at once after a call is tapped" {
+  tab = start_game(11)
+  tab.resize(844, 390)
+  tab.tap("Forward")
+  tab.press(each("n", "enter"))
+  expect tab.is_visible("Clip 2 of 20")
+}
+
+test "a double tap on See your results leaves them showing, though Play again appears under it" {
+  set_time_limit(180s)
+  tab = start_game(11)
+  _ = call_every_clip(tab, 11, 6)
+  tab.resize(390, 800)
+  tab.scroll_by(css("canvas"), 0.0, spot_on(tab, "See your results").y - 410.0)
+  wait(1s)
+  first = spot_on(tab, "See your results", across: 0.1)
+  second = Spot { ..first, x: first.x + 30.0 }
+  press_twice(tab, :finger, first, second)
+  expect tab.count(css(".finding")) == 1
+
+  wait(1s)
+  put_down(tab, :finger, :forward, second)
+  lift(tab, :finger, :forward)
+  expect tab.is_visible("Clip 1 of 20")
 }

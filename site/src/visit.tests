@@ -38,9 +38,9 @@ pub fn advance_both(tab: BrowserTab, edit twin: Game) {
   wait_for_lead_in()
 }
 
-// Plays to the results, following the evidence of each clip that has at least this many bits, and
-// going against the rest. Returns the test's own copy of the game.
-pub fn finish_game(tab: BrowserTab, ledge: Int, senses: Int) -> Game {
+// Plays to the last verdict, following the evidence of each clip that has at least this many bits,
+// and going against the rest. Returns the test's own copy of the game.
+pub fn call_every_clip(tab: BrowserTab, ledge: Int, senses: Int) -> Game {
   var twin = Game(ledge)
   loop {
     best = favored(peek(twin).evidence()) else Direction.forward
@@ -53,6 +53,12 @@ pub fn finish_game(tab: BrowserTab, ledge: Int, senses: Int) -> Game {
     advance_both(tab, edit twin)
   }
 
+  twin
+}
+
+// The same, and then goes on to the results.
+pub fn finish_game(tab: BrowserTab, ledge: Int, senses: Int) -> Game {
+  twin = call_every_clip(tab, ledge, senses)
   tab.click("See your results")
   twin
 }
