@@ -24,7 +24,11 @@ pub view Play(current: Game) {
       <section class="card turn" aria-live="polite">
         if current.answer is some(answer) {
           <Verdict answer={answer}/>
-          <button class="primary large" autofocus on.click={session.move_on()}>
+          <button
+            class="primary large"
+            autofocus
+            on.click={if presses.accept(event) { session.move_on() }}
+          >
             if current.is_over() { "See your results" } else { "Next clip" }
           </button>
         } else {
@@ -77,7 +81,7 @@ view CallButton(direction: Direction, keys: shortcuts.Keys, children: view()) {
     class="way-{direction.name}"
     aria-label={direction.label}
     disabled={not session.can_call}
-    on.click={if presses.is_in_time(event) { session.call(direction) }}
+    on.click={if presses.is_in_time(event) and presses.accept(event) { session.call(direction) }}
   >
     children()
     {direction.label}

@@ -6,6 +6,30 @@ var went_down_in_time = false
 
 pub fn note_pointer_down() { @went_down_in_time = session.can_call }
 
-// A click comes when the press ends, so it may have been begun before the clip was. One that's made
-// by a key or a screen reader has no count.
-pub fn is_in_time(click: PointerEvent) -> Bool { click.click_count == 0 or @went_down_in_time }
+// A click comes when the press ends, so it may have been begun before the clip was.
+pub fn is_in_time(click: PointerEvent) -> Bool { not has_pointer(click) or @went_down_in_time }
+
+// A click that comes this soon after another, and this near it, is the rest of a double press. Stet
+// drops one that's on just the same spot, but a thumb can slip as far as this.
+const double_press_ms = 500.0
+const double_press_pixels = 100.0
+
+var last_accepted: PointerEvent? = none
+
+// For a button that replaces the screen. This is false for the second half of a double press, which
+// was aimed at the screen before.
+pub fn accept(click: PointerEvent) -> Bool {
+  if @last_accepted is some(last) and is_double_press(last, click) { return false }
+  @last_accepted = click
+  true
+}
+
+fn is_double_press(first: PointerEvent, second: PointerEvent) -> Bool {
+  slip = (second.client_x - first.client_x).hypot(second.client_y - first.client_y)
+  has_pointer(second)
+    and second.time_stamp - first.time_stamp < double_press_ms
+    and slip < double_press_pixels
+}
+
+// A click that's made by a key or a screen reader has no count.
+fn has_pointer(click: PointerEvent) -> Bool { click.click_count > 0 }

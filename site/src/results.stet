@@ -3,6 +3,7 @@ import ./curves { Curves }
 import ./game { Game }
 import ./history { History }
 import ./play { Scores }
+import ./presses
 import ./session
 import ./share { ShareButton }
 import ./threshold { Estimate }
@@ -18,7 +19,9 @@ pub view Results(finished: Game) {
       if @estimate is some(found) { <Finding estimate={found}/> } else { <NoFinding/> }
       <Scores card={finished.card}/>
       <div class="row">
-        <button class="primary large" on.click={session.start()}>"Play again"</button>
+        <button class="primary large" on.click={if presses.accept(event) { session.start() }}>
+          "Play again"
+        </button>
         <ShareButton finished={finished}/>
       </div>
       <Best/>
