@@ -6,14 +6,19 @@ import ./game { Game, peek }
 import ./motion { Point }
 
 // Starts a game on a ledge that's always the same, and waits until its first clip can be called.
-pub fn start_game(ledge: Int) -> BrowserTab {
-  tab = open_blank_tab()
+pub fn start_game(ledge: Int, browser: Str = "tab") -> BrowserTab {
+  tab = open_blank_tab(browser: browser)
   tab.set_frame_rate(10)
   tab.set_reduced_motion(true)
+  load_game(tab, ledge)
+  tab
+}
+
+// The same in a tab that's already open, whose page is loaded afresh.
+pub fn load_game(tab: BrowserTab, ledge: Int) {
   tab.visit("/?ledge={ledge}")
   tab.click("Start")
   wait_for_lead_in()
-  tab
 }
 
 // A ledge whose first clip runs this way.
