@@ -7,14 +7,20 @@ import ./motion { Point }
 
 // Starts a game on a ledge that's always the same, and waits until its first clip can be called.
 pub fn start_game(ledge: Int, browser: Str = "tab") -> BrowserTab {
-  tab = open_blank_tab(browser: browser)
-  tab.set_frame_rate(10)
-  tab.set_reduced_motion(true)
+  tab = open_quick_tab(browser: browser)
   load_game(tab, ledge)
   tab
 }
 
-// The same in a tab that's already open, whose page is loaded afresh.
+// An empty tab, in which a clip has few frames and a short lead-in.
+pub fn open_quick_tab(browser: Str = "tab") -> BrowserTab {
+  tab = open_blank_tab(browser: browser)
+  tab.set_frame_rate(10)
+  tab.set_reduced_motion(true)
+  tab
+}
+
+// Loads the page afresh in a quick tab, and starts a game there.
 pub fn load_game(tab: BrowserTab, ledge: Int) {
   tab.visit("/?ledge={ledge}")
   tab.click("Start")
