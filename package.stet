@@ -5,5 +5,7 @@ limits site
   may connect to self
   // A view could learn a clip's direction early by calling it in a copy of the game.
   only site/src/session may use site/src/game.Game.call
+  // Only the session knows whether a game is practice.
+  only site/src/session may use site/src/records.Records.add
 
 ui site/

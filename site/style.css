@@ -118,6 +118,9 @@ button.large { min-height: 3rem; font-size: 1.05rem }
 .welcome h2 { font-size: clamp(1.9rem, 4vw, 2.6rem) }
 .welcome > p:not(.muted) { color: #ced5e1; font-size: 1.05rem; line-height: 1.55 }
 
+.practice { display: flex; align-items: center; gap: 0.6rem; font-size: 0.8rem; line-height: 1.25 }
+.practice .badge { flex: none }
+
 /* The question and the verdict take the same room, so that nothing below them jumps. */
 .turn { display: flex; flex-direction: column; gap: 0.9rem; min-height: 20.5rem }
 .turn > :last-child { margin-top: auto }

@@ -9,7 +9,11 @@ import ./session
 import ./welcome { Welcome }
 
 view Page() {
-  <div class="page dark" on.keydown={keys.press(event)} on.pointerdown={presses.note_pointer_down()}>
+  <div
+    class="page dark"
+    on.keydown={keys.press(event)}
+    on.pointerdown={presses.note_pointer_down()}
+  >
     <header class="masthead">
       <h1>
         <span class="way-forward">"Forward"</span>" or "<span class="way-backward">"Backward"</span>

@@ -1,5 +1,5 @@
 import test_tabs { css, open_blank_tab, open_tab, wait }
-import ./visit { start_game }
+import ./visit { load_game, start_game }
 
 with test_tabs
 
@@ -42,4 +42,16 @@ test "the clip and both calls are on the screen together, on a phone or a laptop
 
   tab.click("Forward")
   expect not tab.overflows_horizontally(css("html"))
+}
+
+test "the mark of a practice game is on the screen too, and pushes neither call off it" {
+  (width, height) = each((360, 640), (844, 390), (1280, 600))
+  tab = start_game(7)
+  tab.click("Forward")
+  tab.resize(width, height)
+  load_game(tab, 7)
+  for target in [css(".practice"), css("canvas"), "Backward", "Forward"] {
+    box = tab.bounding_box(target)
+    expect box.y >= 0.0 and box.y + box.height <= F64(height)
+  }
 }

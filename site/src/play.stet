@@ -21,6 +21,7 @@ pub view Play(current: Game) {
       <Watch footage={current.footage()}/>
     }
     <div class="panel">
+      <Practice/>
       <section class="card turn" aria-live="polite">
         if current.answer is some(answer) {
           <Verdict answer={answer}/>
@@ -87,6 +88,15 @@ view CallButton(direction: Direction, keys: shortcuts.Keys, children: view()) {
     {direction.label}
     <shortcuts.KeyCaps keys={keys}/>
   </button>
+}
+
+pub view Practice() {
+  if session.is_practice {
+    <p class="muted practice">
+      <span class="badge">"Practice"</span>
+      " You've seen answers on this ledge, so this game isn't recorded."
+    </p>
+  }
 }
 
 pub view Scores(card: Scorecard) {

@@ -2,7 +2,7 @@
 import ./curves { Curves }
 import ./game { Game }
 import ./history { History }
-import ./play { Scores }
+import ./play { Practice, Scores }
 import ./presses
 import ./session
 import ./share { ShareButton }
@@ -16,6 +16,7 @@ pub view Results(finished: Game) {
 
   <main class="results">
     <section class="panel finding">
+      <Practice/>
       if @estimate is some(found) { <Finding estimate={found}/> } else { <NoFinding/> }
       <Scores card={finished.card}/>
       <div class="row">

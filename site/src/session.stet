@@ -14,6 +14,13 @@ pub var shows_results = false
 live saved = storage.slot("records", Records {})
 pub live records = @saved.value
 
+// Whether this game's ledge had already been played when its first clip was called.
+var is_replay = false
+
+// Until the first call, another tab can still make this game practice.
+pub live is_practice = @current is some(game)
+  and if game.rounds.is_empty() { @records.ledges.has(game.ledge) } else { @is_replay }
+
 pub live can_call = @current is some(game) and game.answer is none and not projector.is_leading_in
 
 // A link can name the ledge for the first game, so that two people can play the same one.
@@ -28,13 +35,17 @@ pub fn start() {
 pub fn call(direction: Direction) {
   if not @can_call { return }
   if edit @current is some(game) { game.call(direction) }
+  if @current is some(game) and game.rounds.size == 1 { note_ledge(game.ledge) }
   if @current is some(game) and game.is_over() { remember(game) }
   projector.play_from_start()
 }
 
+fn note_ledge(ledge: Int) { @is_replay = @saved.change(it => it.note_ledge(ledge)) }
+
 fn remember(finished: Game) {
   bits = threshold.estimate(finished.card)?.likeliest.threshold()
-  @saved.change(it => it.add(bits))
+  was_practice = @is_practice
+  @saved.change(it => it.add(bits, is_practice: was_practice))
 }
 
 // Goes on from a clip that's been called, to the next one or to the results.

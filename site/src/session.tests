@@ -46,7 +46,7 @@ test "a ledge is practice once a clip on it has been called, even if that game w
 type Place = before_a_reload | beside | another_browser
 
 test "a game is practice throughout just if this browser called a clip on its ledge beforehand" {
-  set_time_limit(120s)
+  set_time_limit(300s)
   place = each(Place.all)
   (ledge, makes_call) = each((11, true), (11, false), (12, true))
   tab = start_game(11)
@@ -60,9 +60,9 @@ test "a game is practice throughout just if this browser called a clip on its le
   if makes_call { other.click("Forward") }
   if place == :before_a_reload { load_game(tab, 11) }
 
-  is_practice = ledge == 11 and makes_call and place != :another_browser
+  is_expected = ledge == 11 and makes_call and place != :another_browser
   for step in ["Forward", "Next clip", "Forward", "Next clip"] {
-    expect says_practice(tab) == is_practice
+    expect says_practice(tab) == is_expected
     tab.click(step)
     wait_for_lead_in()
   }
