@@ -1,0 +1,24 @@
+import test_tabs { css }
+import ./clip { Direction }
+import ./game { Game, peek }
+import ./visit { advance_both, call_both, start_game }
+
+with test_tabs
+
+test "a blank with some drift isn't said to be as likely either way, and doesn't count" {
+  set_time_limit(180s)
+  tab = start_game(11)
+  var twin = Game(11)
+  while favored(peek(twin).evidence()) is some(best) {
+    call_both(tab, edit twin, if peek(twin).evidence().abs() >= 6 { best } else { best.opposite() })
+    advance_both(tab, edit twin)
+  }
+
+  expect tab.texts(css(".scores dd")) == ["11 of 14", "14 of 14"]
+  tab.click("Backward")
+  expect tab.has_text(css(".stage"), "climbed 2 steps and drifted 2 hops with the current")
+  said = tab.texts(css(".verdict"))[0]
+  expect not ["no telling", "as likely", "even"].any(words => said.contains(words))
+  expect ["It ran forward", "hops cancel out", "doesn't count"].all(words => said.contains(words))
+  expect tab.texts(css(".scores dd")) == ["11 of 14", "14 of 14"]
+}
