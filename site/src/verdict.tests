@@ -22,3 +22,29 @@ test "a blank with some drift isn't said to be as likely either way, and doesn't
   expect ["It ran forward", "hops cancel out", "doesn't count"].all(words => said.contains(words))
   expect tab.texts(css(".scores dd")) == ["11 of 14", "14 of 14"]
 }
+
+// This reads the whole verdict, so that nothing more can be said of a blank anywhere in it.
+test "whichever way a blank ran or was called, its verdict speaks only for the ideal observer" {
+  set_time_limit(180s)
+  call = each(Direction.all)
+  tab = start_game(8)
+  var twin = Game(8), truths = Set<Direction>()
+  while truths.size < 2 {
+    call_both(tab, edit twin, favored(peek(twin).evidence()) else call)
+    if peek(twin).evidence() == 0 {
+      truth = peek(twin).direction
+      truths.add(truth)
+      expect tab.texts(css(".verdict")) == [
+        "Its hops cancel out. It ran {truth.name}. The ideal observer can't say, so this one doesn't count. Evidence 0 bits No evidence Ideal observer Can't say",
+      ]
+    }
+
+    advance_both(tab, edit twin)
+  }
+}
+
+test "the help says what the ideal observer goes by" {
+  tab = start_game(11)
+  tab.click("How it works")
+  expect tab.has_text(css("dialog"), "The ideal observer goes by the hops alone.")
+}
