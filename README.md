@@ -83,8 +83,11 @@ figures, the charts and the canvas's pixels.
 
 ### Hints that the evidence doesn't count
 
-These figures are from 600 simulated games.
+The first figures are from 1,000 simulated games, and the rest from 600.
 
+- A blank's hops cancel out, but its grains may still have drifted, and climbed as far to make up for
+  it. Of 512 blanks with some drift, calling by the current got 74% right. So a blank's verdict says
+  only that the ideal observer can't say.
 - Where there's evidence, hops come slightly early, which would call up to 54% of clips right. In
   blank clips there's no such lean.
 - The rock's colored bands are tidier at the true start. That would call 51% of blanks right, 56% of

@@ -88,8 +88,8 @@ test "a miss on a clip with no evidence costs nothing, and the clip isn't one of
 
   (scores, heading) = (tab.texts(css(".scores dd")), tab.texts(css(".eyebrow")))
   call_both(tab, edit twin, peek(twin).direction.opposite())
-  expect tab.texts(css(".verdict h2")) == ["There was no telling."]
-  expect tab.texts(css(".verdict dd")) == ["0 bits", "No evidence", "Can't say", "Odds: even"]
+  expect tab.texts(css(".verdict h2")) == ["Its hops cancel out."]
+  expect tab.texts(css(".verdict dd")) == ["0 bits", "No evidence", "Can't say"]
   expect tab.texts(css(".scores dd")) == scores
   tab.click("Next clip")
   expect tab.texts(css(".eyebrow")) == heading

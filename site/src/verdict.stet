@@ -17,10 +17,10 @@ pub view Verdict(answer: Answer) {
         <dt>"Ideal observer"</dt>
         if favored(answer.evidence) is some(call) {
           <dd class="way-{call.name}">{call.label}</dd>
+          <dd class="muted">"Odds: {wording.odds(answer.bits())}"</dd>
         } else {
           <dd>"Can't say"</dd>
         }
-        <dd class="muted">"Odds: {wording.odds(answer.bits())}"</dd>
       </div>
     </dl>
   </div>

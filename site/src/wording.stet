@@ -24,7 +24,6 @@ pub table strength(bits: Int) -> Str {
 
 // Each bit doubles the odds.
 pub fn odds(bits: Int) -> Text {
-  if bits == 0 { return "even" }
   if bits < 20 { return "{2.pow(bits).with_commas()} to 1" }
   power = (F64(bits) * 2.0.log10()).floor().to_int_clamped()
   "over 10{superscript(power)} to 1"
@@ -40,7 +39,7 @@ pub table headline(outcome: Outcome) -> Str {
   :wrong  => "Not this time."
   :lucky  => "Right, against the odds."
   :fooled => "A fluke."
-  :blank  => "There was no telling."
+  :blank  => "Its hops cancel out."
 }
 
 pub fn explanation(answer: Answer) -> Text {
@@ -50,7 +49,7 @@ pub fn explanation(answer: Answer) -> Text {
     :wrong => "{ran}, and you said {answer.call.name}."
     :lucky => "{ran}, though the evidence pointed the other way."
     :fooled => "{ran}, but you read the evidence well. It fooled the ideal observer too."
-    :blank => "{ran}, but it was just as likely either way, so this one doesn't count."
+    :blank => "{ran}. The ideal observer can't say, so this one doesn't count."
   }
 }
 

@@ -1,5 +1,5 @@
 test "odds double with each bit, and huge ones are rounded down to a power of ten" {
-  expect [0, 1, 4, 19].map(odds) == ["even", "2 to 1", "16 to 1", "524,288 to 1"]
+  expect [1, 4, 19].map(odds) == ["2 to 1", "16 to 1", "524,288 to 1"]
   expect [20, 23, 24, 120].map(odds)
     == ["over 10⁶ to 1", "over 10⁶ to 1", "over 10⁷ to 1", "over 10³⁶ to 1"]
 }
