@@ -1,7 +1,10 @@
-import test_tabs { css, wait }
+import test_tabs { BoundingBox, css, wait }
+import ./bed
+import ./camera
 import ./game { Game, peek }
 import ./take { tumble }
 import ./visit { ledge_opening, start_game }
+import ./motion
 
 test "the graph steps up and down with the evidence" {
   ledger = Ledger(Clip { filmed: tumble(), direction: :backward })
@@ -64,4 +67,19 @@ test "the bits so far are those of the hops that the frame has reached" with tes
     made = shown.hops.filter(hop => 24.0 + 162.0 * hop.time <= F64(frame))
     expect tab.texts(css(".so-far strong")) == [wording.signed(made.sum(hop => hop.evidence))]
   }
+}
+
+test "on an upright phone, no label covers the ledge's lip" with test_tabs {
+  clip = peek(Game(11))
+  lip = clip.filmed.water.lip
+  top = motion.center(bed.spot(lip - 1, clip.filmed.opening().columns[lip - 1].size - 1))
+  pixel = Film(clip).camera.pixel(top)
+  tab = start_game(11)
+  tab.resize(390, 800)
+  tab.click("Forward")
+  canvas = tab.bounding_box(css("canvas"))
+  scale = canvas.width / camera.pixels_wide
+  (x, y) = (canvas.x + pixel.x * scale, canvas.y + pixel.y * scale)
+  grain = BoundingBox { x: x - 4.0, y: y - 4.0, width: 8.0, height: 8.0 }
+  expect grain.overlaps(canvas) and not grain.overlaps(tab.bounding_box(css(".running")))
 }

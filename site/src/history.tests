@@ -1,0 +1,37 @@
+import test_tabs { BoundingBox, BrowserTab, css, wait }
+import ./visit { finish_game, start_game }
+
+with test_tabs
+
+fn is_inside(inner: BoundingBox, outer: BoundingBox) -> Bool {
+  inner.x >= outer.x
+    and inner.y >= outer.y
+    and inner.x + inner.width <= outer.x + outer.width
+    and inner.y + inner.height <= outer.y + outer.height
+}
+
+// Scrolls the page down to the list, and then the list by this many pixels.
+fn scroll_list(tab: BrowserTab, pixels: F64) {
+  tab.scroll_by(css(".trail"), 0.0, 2000.0)
+  wait(500ms)
+  tab.scroll_by(css(".history"), 0.0, pixels)
+  wait(500ms)
+}
+
+fn is_in_view(tab: BrowserTab, cells: Str, width: Int, height: Int) -> Bool {
+  window = BoundingBox { x: 0.0, y: 0.0, width: F64(width), height: F64(height) }
+  list = tab.bounding_box(css(".history"))
+  tab.bounding_boxes(cells).all(cell => is_inside(cell, list) and is_inside(cell, window))
+}
+
+test "on an upright phone, a row far down the list is all in view, and so are the headings" {
+  set_time_limit(180s)
+  tab = start_game(11)
+  _ = finish_game(tab, 11, 6)
+  tab.resize(390, 800)
+  scroll_list(tab, 400.0)
+  row = `.history tr:has([aria-label="Watch clip 12"])`
+  expect tab.texts(css(row)) == ["12 10 Right Forward Forward"]
+  expect is_in_view(tab, css("{row} td"), 390, 800)
+  expect is_in_view(tab, css(".history th"), 390, 800)
+}
