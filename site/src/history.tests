@@ -1,5 +1,5 @@
 import test_tabs { BoundingBox, BrowserTab, css, wait }
-import ./visit { finish_game, start_game }
+import ./visit { finish_game, load_game, open_quick_tab, start_game }
 
 with test_tabs
 
@@ -10,10 +10,9 @@ fn is_inside(inner: BoundingBox, outer: BoundingBox) -> Bool {
     and inner.y + inner.height <= outer.y + outer.height
 }
 
-// Scrolls the page down to the list, and then the list by this many pixels.
+// Hovering brings the list into view, and it's then scrolled by this many pixels.
 fn scroll_list(tab: BrowserTab, pixels: F64) {
-  tab.scroll_by(css(".trail"), 0.0, 2000.0)
-  wait(500ms)
+  tab.hover(css(".history"))
   tab.scroll_by(css(".history"), 0.0, pixels)
   wait(500ms)
 }
@@ -34,4 +33,21 @@ test "on an upright phone, a row far down the list is all in view, and so are th
   expect tab.texts(css(row)) == ["12 10 Right Forward Forward"]
   expect is_in_view(tab, css("{row} td"), 390, 800)
   expect is_in_view(tab, css(".history th"), 390, 800)
+}
+
+test "at any size, the list shows all of every column, and its headings stay in view" {
+  set_time_limit(300s)
+  tab = open_quick_tab()
+  if each(false, true) { tab.add_touch_screen() }
+  load_game(tab, 11)
+  _ = finish_game(tab, 11, 6)
+  sizes = [(320, 568), (360, 640), (390, 800), (600, 900), (844, 390), (900, 700), (1280, 800)]
+  for (width, height) in sizes {
+    tab.resize(width, height)
+    for pixels in [400.0, 2000.0, -2000.0] {
+      scroll_list(tab, pixels)
+      expect is_in_view(tab, css(".history th"), width, height)
+      expect not tab.overflows_horizontally(css(".history, .history td, .history th button"))
+    }
+  }
 }

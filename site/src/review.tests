@@ -83,3 +83,19 @@ test "on an upright phone, no label covers the ledge's lip" with test_tabs {
   grain = BoundingBox { x: x - 4.0, y: y - 4.0, width: 8.0, height: 8.0 }
   expect grain.overlaps(canvas) and not grain.overlaps(tab.bounding_box(css(".running")))
 }
+
+// The lip can be anywhere in a close-up, so no part of the picture is safe to cover.
+test "at any size, nothing covers a review's picture, and the way that it's running is in view"
+    with test_tabs {
+  set_time_limit(120s)
+  tab = start_game(11)
+  tab.click("Forward")
+  for (width, height) in [(320, 568), (390, 800), (844, 390), (1280, 600), (1440, 800)] {
+    tab.resize(width, height)
+    canvas = tab.bounding_box(css("canvas"))
+    others = tab.bounding_boxes(css("main *:not(canvas, :has(canvas))"))
+    expect others.filter(box => box.overlaps(canvas)) == []
+    label = tab.bounding_box(css(".running"))
+    expect label.y >= 0.0 and label.y + label.height <= F64(height)
+  }
+}
