@@ -47,7 +47,6 @@ h2, h3, p { margin: 0 }
 .panel { position: relative; display: grid; gap: 1rem }
 
 .stage {
-  position: relative;
   margin: 0;
   overflow: hidden;
   border: 1px solid #ffffff1c;
@@ -75,15 +74,8 @@ h2, h3, p { margin: 0 }
 
 .stage figcaption { margin: 0; padding: 0 0.9rem 0.75rem; font-size: 0.875rem; text-align: center }
 
-.running {
-  position: absolute;
-  inset: 0.75rem auto auto 0.75rem;
-  padding: 0.25rem 0.75rem;
-  border-radius: 1rem;
-  background: #0b101bd9;
-  font-size: 0.875rem;
-  font-weight: 600;
-}
+/* This is under the picture, since the lip can be anywhere in it. */
+.running { margin-bottom: -0.5rem; padding-top: 0.3rem; font-size: 0.875rem; font-weight: 600; text-align: center }
 
 /* The slider is invisible, and the graph under it shows where it is. */
 .scrubber { position: relative; flex: 1; min-width: 0; height: 3.25rem; border-radius: 4px }
@@ -202,9 +194,23 @@ button.large { min-height: 3rem; font-size: 1.05rem }
 .curves g text { fill: currentColor; font-weight: 600; text-anchor: middle; dominant-baseline: central }
 
 .results .card { min-width: 0 }
-.results .card:has(.history) { padding: 0.5rem 0.75rem }
-.results .history { max-height: 19.6rem; margin: 0 }
+.results .card:has(.history) { container: list / inline-size; padding: 0.5rem 0.75rem }
+.results .history { max-height: 19.6rem; margin: 0; padding-inline-end: 0 }
 .result { color: var(--outcome) }
+
+/* Where the columns' own widths won't fit, they share what there is, and a heading's arrow goes under it. */
+@container list (width < 566px) {
+  .results .history { margin-inline: -0.5rem; padding-inline: 0 }
+  .history table { width: 100%; min-width: 0; font-size: min(4.1cqi, 0.875rem) }
+  .history :is(th, td) { padding-inline: 0.3em; font-size: inherit }
+  .history th { width: 21% }
+  .history th:nth-child(-n + 3) { width: 11% }
+  .history th:nth-child(4) { width: 25% }
+  .history th button { flex-direction: column; align-items: start; gap: 0; height: auto; margin: 0; padding: 0; font-size: inherit }
+  .history th.numeric button { align-items: end }
+  .history td:first-child { padding-inline: 0 }
+  .history td button { width: 100%; min-width: 0 }
+}
 
 /* The clip is as large as the window's height allows. */
 dialog.rewatch { width: min(100vw - 1rem, (100dvh - 16rem) * 1.6 + 2rem, 60rem); min-width: 20rem; max-width: none; padding: 1rem }
