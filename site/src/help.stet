@@ -36,10 +36,10 @@ view Explanation() {
     </Example>
   </div>
   <p>
-    "The "<strong>"ideal observer"</strong>" goes by the hops alone. It adds them up, and calls the "
-    "way that the total points. Even so, it's wrong about one clip in three at 1 bit, and one in "
-    "seventeen at 4. Those clips are "<strong>"flukes"</strong>", where the grains did the less "
-    "likely thing."
+    "The "<strong>"ideal observer"</strong>" goes by the hops alone. It adds them up, and calls "
+    "the way that the total points. Even so, it's wrong about one clip in three at 1 bit, and one "
+    "in seventeen at 4. Those clips are "<strong>"flukes"</strong>", where the grains did the "
+    "less likely thing."
   </p>
   <p>
     "Follow the evidence and the next clip holds less of it. Sometimes the hops cancel out exactly, "
