@@ -5,6 +5,8 @@ limits site
   may connect to self
   // A view could learn a clip's direction early by calling it in a copy of the game.
   only site/src/session may use site/src/game.Game.call
+  // A view could learn it from where the grains are, too, so only the painter may ask.
+  only site/src/paint may use site/src/film.Film.sprites, site/src/film.Film.sprites_in_view
   // Only the session knows whether a game is practice.
   only site/src/session may use site/src/records.Records.add
 

@@ -6,18 +6,51 @@ import ./visit { advance_both, call_both, ledge_opening, start_game }
 
 with test_tabs
 
-// A test can't list an element's attributes, so these are the ones that a person could notice.
-const attributes = [
+const sources = embed "../src/"
+const style_sheet: [u8] = embed "../style.css"
+
+// A test can't list an element's attributes, so it asks about every word in the page's code and
+// its styles. These others are ones that a person could notice, and that Stet's own parts may set.
+const usual_attributes = [
   "id", "class", "style", "title", "hidden", "disabled", "autofocus", "tabindex", "dir", "role",
   "alt", "src", "href", "value", "max", "width", "height", "viewBox", "transform", "d", "points",
   "x", "y", "cx", "cy", "r", "fill", "stroke", "opacity", "aria-label", "aria-description",
   "aria-valuetext", "aria-pressed", "aria-hidden", "aria-live", "aria-busy",
 ]
 
+const possible_attributes = every_word()
+
+fn every_word() -> List<Text> {
+  var code = concat([style_sheet, " ", usual_attributes.join(" ")])
+  for (name, bytes) in sources {
+    if name.ends_with(".stet") { code.extend(bytes) }
+  }
+
+  for edit byte in code {
+    if byte is not 'a'..='z' | 'A'..='Z' | '0'..='9' | '-' | '_' { byte = ' ' }
+  }
+
+  var names = Set<Text>()
+  for word in code.words() {
+    if word[0] is 'a'..='z' | 'A'..='Z' { names.add(word.utf8_lossy()) }
+  }
+
+  names.keys()
+}
+
+// Those of these attributes that the element or any inside it has. Halving takes few questions.
+fn attributes_in(tab: BrowserTab, root: Str, names: [Text]) -> List<Text> {
+  has_one = ":is({names.map(name => "[{name}]").join(",")})"
+  if tab.count(css("{root}{has_one}, {root} {has_one}")) == 0 { return [] }
+  if names.size == 1 { return [names[0]] }
+  half = names.size / 2
+  attributes_in(tab, root, names[..half]) + attributes_in(tab, root, names[half..])
+}
+
 // A line for this element and each one inside it, with its text and its attributes. It leaves out
 // any that match `except`, and what's inside those.
 fn markup(tab: BrowserTab, root: Str, except: Str = ".nothing") -> List<Text> {
-  in_use = attributes.filter(name => tab.count(css("{root}[{name}], {root} [{name}]")) > 0)
+  in_use = attributes_in(tab, root, possible_attributes)
   var lines = List<Text>(), waiting: List<Text> = [root]
   while waiting.pop() is some(path) {
     if tab.count(css("{path}:not({except})")) == 0 { continue }
