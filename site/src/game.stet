@@ -162,6 +162,15 @@ fn is_usable(found: Take, wanted: Size) -> Bool {
     and found.water == falls.water_over(found.closing())
 }
 
+// If a take may be used, so may its reverse. So this choice leans neither to evidence of one sign,
+// which would change the odds of a fluke, nor to hops that come early or late.
+pub proof fn a_reverse_is_as_usable(found: Take, wanted: Size) {
+  require found.water == falls.water_over(found.opening())
+  claim if is_usable(found, wanted) returns true and found.reversed() returns reverse {
+    if is_usable(reverse, wanted) returns is_as_usable { is_as_usable }
+  }
+}
+
 // It's told nothing about the take, so it can't depend on that either.
 fn toss(edit rng: Rng) -> Direction {
   if rng.below(2) == 0 { :forward } else { :backward }

@@ -1,4 +1,5 @@
 import ./clip { favored }
+import ./scout { hesitation, lateness, share_above_zero }
 import ./threshold
 
 // Only a test may look at a clip before it's called.
@@ -102,6 +103,35 @@ test "every kind of clip runs backward about half the time, whatever came before
   expect is_about_half(
     List.filled_by(clips.size - 1, i => clips[i].direction == clips[i + 1].direction)
   )
+}
+
+// Every take that's used in these games. Their players sense from 1 to 6 bits, so most are faint.
+fn takes_of_games(count: Int) -> List<Take> {
+  List
+    .filled_by(count, seed => played(seed, 1 + seed % 6).rounds)
+    .flat_map(rounds => rounds.map(round => round.clip.filmed))
+}
+
+// The page quotes these odds, so they have to hold after all of the game's own choosing. Each count
+// may be off by three and a half standard errors, and a count of none would be off by more.
+test "in whole games, the evidence is right as often as its odds say" {
+  set_time_limit(300s)
+  evidence = takes_of_games(200).map(filmed => filmed.evidence())
+  for (bits, one_in) in [(1, 3.0), (2, 5.0), (3, 9.0), (4, 17.0)] {
+    expected = F64(evidence.count(it => it.abs() == bits)) / one_in
+    leeway = 3.5 * (expected * (1.0 - 1.0 / one_in)).sqrt()
+    expect leeway < expected
+    expect F64(evidence.count(it => it == -bits)).is_near(expected, leeway)
+  }
+}
+
+// Guessing would be off by 0.01 or so. Real hops come a little early, which is worth up to 0.04.
+test "in whole games, the timing of a faint take's hops doesn't mark its start" {
+  set_time_limit(300s)
+  faint = takes_of_games(120).filter(filmed => filmed.evidence().abs() <= 8)
+  expect faint.size >= 1500
+  expect share_above_zero(faint.map(hesitation)).is_near(0.5, 0.06)
+  expect share_above_zero(faint.map(lateness)).is_near(0.5, 0.06)
 }
 
 // Plays a game as `played` does, but gets each blank clip right, or else each one wrong.

@@ -54,14 +54,14 @@ test "nudges are evenly spaced, with as long after the last as before the first"
 
 // These are positive if a take is busier toward its end, and if it waits longer for its first hop
 // than it does after its last. Reversing the take changes the sign of each.
-fn lateness(found: Take) -> F64 { math.sum(found.hops.map(hop => hop.time - 0.5)) }
+pub fn lateness(found: Take) -> F64 { math.sum(found.hops.map(hop => hop.time - 0.5)) }
 
-fn hesitation(found: Take) -> F64 {
+pub fn hesitation(found: Take) -> F64 {
   found.hops[0].time - (1.0 - found.hops[found.hops.size - 1].time)
 }
 
 // How often the sign of a clue would call these takes forward. A tie counts as half.
-fn share_above_zero(clues: [F64]) -> F64 {
+pub fn share_above_zero(clues: [F64]) -> F64 {
   lead = clues.count(clue => clue > 0.000001) - clues.count(clue => clue < -0.000001)
   0.5 + 0.5 * F64(lead) / F64(clues.size)
 }
