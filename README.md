@@ -10,6 +10,10 @@ Enter goes on. After a call you can scrub through the clip, reverse it, and see 
 worth. The browser remembers your best result, but a reload ends the game that you're in. A link with
 `?ledge=7` starts on that ledge, so a friend gets your clips for as long as they make your calls.
 
+A game is *practice* if this browser called any clip on its ledge in an earlier game, finished or not.
+The page says so, and it changes neither your best nor your count of games. The last 200 ledges that
+you played are remembered.
+
 It's written in Stet, whose pages are experimental. It has been tried only in Chromium.
 
     stet run --watch                  # serves it at http://127.0.0.1:8080
@@ -17,21 +21,22 @@ It's written in Stet, whose pages are experimental. It has been tried only in Ch
     stet test --thorough --scripts    # runs the tests, which need Node 22.15 and Chromium
     stet release                      # writes the site to site/dist
 
-## Questions for the owner
+## A question for the owner
 
-The brief doesn't settle these.
+- **Which of two games at once is the earlier?** Here it's the first to call a clip. So with one ledge
+  open in two tabs, you could make a call in one, learn the answers by practicing in the other, and go
+  back to set your best. Making both practice would stop that, but would spoil a game whose link you
+  only tried in another tab.
 
-- **Should a game survive a reload?** Today it's lost, along with its list of clips. The ledge and the
-  calls would be enough to bring it back.
-- **Should a replayed ledge count toward your best?** It does, though reloading a link with `?ledge=`
-  gives you clips whose answers you've seen.
-- **Should a lucky guesser get a threshold?** About one game of pure guesses in nine is given one,
-  typically near 75 bits. A stricter test would also turn away more of the weakest real players.
-- **Are the [hints that remain](#hints-that-the-evidence-doesnt-count) acceptable?** To remove them, the grains
-  would all be one color, each clip would have its own ledge, and the hops would be retimed.
-- **Should the waterfall stay at the ledge's face?** The lip is the first column that has lost two
-  grains. In about one game in 500, that's a pothole far upstream, and the water pours there. The
-  evidence is still exact.
+## What the owner has settled
+
+- **A reload ends a game,** for now.
+- **A replayed ledge is practice.** A best that was saved before that rule is kept.
+- **A lucky guesser may get a threshold.** About one game of pure guesses in nine is given one,
+  typically near 75 bits.
+- **The waterfall may pour at a pothole.** The lip is the first column that has lost two grains, and in
+  about one game in 500 that's far upstream. The evidence is still exact.
+- **The [hints that remain](#hints-that-the-evidence-doesnt-count) are accepted,** and so is how flukes and blanks are chosen and scored.
 
 ## How evidence is counted
 
@@ -64,16 +69,21 @@ The brief left these open:
 | A reversed clip has exactly the same frames in the opposite order. | A backward film is the forward film with its frames reversed, and the same scenery, water and camera. | That the page plays those frames from the first, in order and at an even pace, that nothing but the grains moves, and that a reversed hop moves just as a real one would. |
 | No grain appears or vanishes. | Every hop keeps each grain. Every still of every clip in a game has just the grains that the ledge began with, and so does the live waterfall, however it's wound. Each frame lists just those grains. A grain with any part in view is among those to paint, if the camera is within 1,000 grains of the scene. | That they're painted, each in its place and color, even at the close-up's edge, and that those that move stay in the picture. |
 | Every hop has a possible reverse. | The reverse is allowed, carries the same grain, restores the bed, and takes a finite number of flips. Only those flips decide whether a nudged grain hops. A reversed take is one that the water could have made. | That the coins are fair, and that every gap is nudged equally often both ways. |
-| The evidence comes from the hops' chances. | Each hop's evidence is the flips that its reverse needs, less its own, under the water that it was made in. A clip's evidence is that of the hops as they're shown, and reversing it changes only the sign. | That the evidence is right as often as its odds say, at 1, 2 and 4 bits. |
+| The evidence comes from the hops' chances. | Each hop's evidence is the flips that its reverse needs, less its own, under the water that it was made in. A clip's evidence is that of the hops as they're shown, and reversing it changes only the sign. The game's check on a take passes its reverse too, so that check doesn't turn flukes away. | That the evidence is right as often as its odds say, at 1 to 4 bits, in the clips of whole games. |
 | A review accounts for the clip's evidence. | It has each hop's evidence in the order shown, and its total runs from zero to the clip's evidence. Its drift is the hops with the current less those against it, and its fall and drift add up to that evidence. | That the fall is the height that the grains lost, and that the page shows these figures. |
 | Chevrons mark where the current runs. | Nothing. | That they point downstream in just the gaps where the current adds to a hop's evidence. They're drawn only in the pool, and grains can hide them. |
 | Difficulty is set from the clip's actual evidence. | A call is recorded with its clip's own evidence. Blanks aside, the next clip holds less than that if you called the way that it pointed, down to 1 bit. If you didn't, it holds more, or at least 150 bits, as the first clip does. The game looks for a blank only after five clips, and not just after another. | That the search ends, how often there's a blank, and that the clips settle near what a player can sense. |
 | Clips with no evidence never count against you. | Calling one leaves the scorecard exactly as it was. The card has the answer to every other clip, and to none of those. A clip can be called only once. | That the scores and the threshold on the page are that scorecard's, and that your call on a blank makes no difference to later clips. |
 | A clip's direction doesn't depend on its take. | Each clip is the one take that was chosen, played the way that one coin fell. The coin is tossed afterward, and is given only the random generator. | That it's fair for blanks, flukes, faint clips, strong ones and first ones, and doesn't follow the toss before. |
-| The way that a take is timed doesn't mark its start. | Its hops' times are in order and between 0 and 1. A take is one whole trial, which runs for a number of nudges that's fixed beforehand. Those are timed and shown alike from both ends, apart from rounding. A trial's score in the search ignores when its hops came. | That the search goes by that score alone, and that when the hops come is hardly a better guide than guessing, at 0, 2, 8 and 25 bits. |
+| The way that a take is timed doesn't mark its start. | Its hops' times are in order and between 0 and 1. A take is one whole trial, which runs for a number of nudges that's fixed beforehand. Those are timed and shown alike from both ends, apart from rounding. A trial's score in the search ignores when its hops came, and the game's check on a take passes its reverse too. | That the search goes by that score alone, and the game by that check. That when the hops come is hardly a better guide than guessing, in takes of 0, 2, 8 and 25 bits, and in whole games' clips of 8 bits or less. |
 | A clip doesn't open where the last one closed. | Nothing. | That at least a quarter of the columns have a new grain on top. |
 | The water doesn't mark a clip's start. | In every clip of a game, it pours over the lip of the first still, and over that of the last. | That it's painted the same throughout. |
-| Until you call a clip, only its picture tells you about it. | The game gives the page the current clip once it's been called, and not before. Until then the page gets its film, and a view that reads the clip, or calls it in a copy of the game, doesn't compile. | That the page's elements, text and usual attributes are the same for forward and backward clips, blanks and flukes. |
+| Until you call a clip, only its picture tells you about it. | The game gives the page the current clip once it's been called, and not before. Until then the page gets its film, and a view that reads the clip, calls it in a copy of the game, or asks the film where its grains are doesn't compile. | That the page's elements, text and attributes are the same for forward and backward clips, blanks and flukes. That covers the usual attributes, and any that the code or the style sheet names. |
+| A clip is called only by a press made once it has begun. | Nothing. | That an arrow, the mouse or a finger that went down earlier doesn't call it, and that a fresh press does. |
+| A double tap or double click on a call leaves its verdict showing, and one on See your results leaves those. | Nothing. | That it does, for calls at six sizes of window. The second press is dropped if it's within half a second and 100 pixels of the first. Keys always go on at once. |
+| Practice never changes your best or your count of games. | Adding a game that's marked as practice leaves the records exactly as they were, and any other adds one game. Noting a ledge changes neither figure, says whether it had been noted before, and forgets another only if 200 remain. | That a game's first call notes its ledge, that the right games are marked, across reloads and tabs, that the page says so, and that it's the oldest ledge that's forgotten. |
+| The same ledge and calls always give the same clips, scores and threshold. | Nothing. | That three whole games match their recorded hops, scores and thresholds. |
+| A small screen hides nothing of a review's picture or the list of clips. | Nothing. | That no element overlaps the picture, and that the list's headings and all of its columns are in view, in windows from 320 pixels wide. |
 
 Most of the proofs are about calls that return, and none says what's drawn. That a hop is allowed is
 checked at run time where a trial is replayed or the waterfall is wound back. A take's evidence and
@@ -106,7 +116,7 @@ It's all in site/src, with each file's tests beside it.
 | The game | game, scorecard, threshold, records, wording |
 | Frames and the camera | motion, film, camera, reel |
 | Painting | paint, paint_land, paint_water, paint_marks |
-| The page's state | session, projector, keys |
+| The page's state | session, projector, keys, presses |
 | Views | app, welcome, waterfall, play, screen, review, verdict, trail, results, curves, history, share, help |
 
 The page uses Stet's look, icons, dialog, shortcuts, toasts and data table. Stet has no part for
