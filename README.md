@@ -7,12 +7,12 @@ beside an ideal observer who knows the chance of every hop.
 
 Press Start, and call each clip with the buttons or the ← and → keys. R plays it again, and N or
 Enter goes on. After a call you can scrub through the clip, reverse it, and see what each hop was
-worth. The browser remembers your best result, but a reload ends the game that you're in. A link with
-`?ledge=7` starts on that ledge, so a friend gets your clips for as long as they make your calls.
+worth. A link with `?ledge=7` starts on that ledge, so a friend gets your clips for as long as they
+make your calls.
 
 A game is *practice* if this browser called any clip on its ledge in an earlier game, finished or not.
-The page says so, and it changes neither your best nor your count of games. The last 200 ledges that
-you played are remembered.
+The page says so, as does the text that Challenge a friend copies, and it changes nothing in your
+record. The last 200 ledges that you played are remembered.
 
 It's written in Stet, whose pages are experimental. It has been tried only in Chromium.
 
@@ -21,16 +21,24 @@ It's written in Stet, whose pages are experimental. It has been tried only in Ch
     stet test --thorough --scripts    # runs the tests, which need Node 22.15 and Chromium
     stet release                      # writes the site to site/dist
 
-## A question for the owner
+## Your record
 
-- **Which of two games at once is the earlier?** Here it's the first to call a clip. So with one ledge
-  open in two tabs, you could make a call in one, learn the answers by practicing in the other, and go
-  back to set your best. Making both practice would stop that, but would spoil a game whose link you
-  only tried in another tab.
+- **The record** lists your latest 100 finished games, newest first and without practice, and charts
+  their thresholds. A row opens that game's results. A game that drops off the list, or was played
+  before there was one, still counts toward your best and your count, and so toward the numbering.
+- **Your level** is worked out as one game's threshold is, from all the calls of the latest five listed
+  games that found a threshold, or as many as there are. Practice and blanks never change it.
+- **Progress** compares it with the level of the five such games before, once there are ten. You're
+  keener or duller only if the two ranges neither overlap nor touch.
+- **An unfinished game** is kept from its first call, and Continue goes on from the first clip that
+  you haven't called. Only one is kept. The first call of another gives it up for good, after a warning.
+- **A call is final.** A tab whose game has gone on elsewhere, or been given up, takes no more calls.
+- **Erase my record** asks first. It keeps the remembered ledges and any unfinished game.
+- **If the browser can't save,** the page says so, and you can still play a whole game.
 
 ## What the owner has settled
 
-- **A reload ends a game,** for now.
+- **Only one game is kept,** so two games at once can't both go on.
 - **A replayed ledge is practice.** A best that was saved before that rule is kept.
 - **A lucky guesser may get a threshold.** About one game of pure guesses in nine is given one,
   typically near 75 bits.
