@@ -1,4 +1,5 @@
 // The score, and how hard the next clip should be. Every figure about the player comes from here.
+import json { Json }
 import ./clip { Direction, favored }
 
 // The evidence in the first clip, which is also the most that's ever asked for.
@@ -6,6 +7,7 @@ pub const strongest = 200
 
 // `evidence` is the clip's as it was shown, so it's positive if the clip looked forward.
 pub data Answer { evidence: Int, truth: Direction, call: Direction }
+pub Answer is Json
 
 pub fn Answer.bits(self) -> Int { @evidence.abs() }
 
@@ -50,6 +52,16 @@ pub type Scorecard { pub readonly answers: List<Answer> }
   claim every answer in @answers { answer.evidence != 0 }
 
 pub fn Scorecard.new() -> Scorecard { Scorecard { answers: [] } }
+
+// The card that these answers make, whether they're from one game or from several.
+pub fn card_of(answers: [Answer]) -> Scorecard {
+  claim result.answers == answers.filter(answer => answer.evidence != 0)
+
+  var card = Scorecard()
+  for answer in answers { card.record(answer) }
+
+  card
+}
 
 pub fn Scorecard.record(edit self, answer: Answer) {
   claim if answer.evidence == 0 { identical(self, old self) }

@@ -4,13 +4,6 @@ const fooled = Answer { evidence: 2, truth: :backward, call: :forward }
 const lucky = Answer { evidence: 2, truth: :backward, call: :backward }
 const blank = Answer { evidence: 0, truth: :forward, call: :backward }
 
-pub fn card_of(answers: [Answer]) -> Scorecard {
-  var card = Scorecard()
-  for answer in answers { card.record(answer) }
-
-  card
-}
-
 test "each kind of answer has its outcome" {
   outcomes = [right, wrong, fooled, lucky, blank].map(answer => answer.outcome())
   expect outcomes == [:right, :wrong, :fooled, :lucky, :blank]

@@ -1,11 +1,11 @@
 // The game that's being played, and all that the player can do to it.
+import locale
 import router
 import storage
 import ./clip { Direction }
 import ./game { Game }
 import ./projector
 import ./records { Records }
-import ./threshold
 
 // This is none on the first screen.
 pub var current: Game? = none
@@ -43,9 +43,9 @@ pub fn call(direction: Direction) {
 fn note_ledge(ledge: Int) { @is_replay = @saved.change(it => it.note_ledge(ledge)) }
 
 fn remember(finished: Game) {
-  bits = threshold.estimate(finished.card)?.likeliest.threshold()
+  today = locale.local_date(Clock.now()) else panic("the browser knows its own time zone")
   was_practice = @is_practice
-  @saved.change(it => it.add(bits, is_practice: was_practice))
+  @saved.change(it => it.add(finished.ledge, finished.answers(), today, is_practice: was_practice))
 }
 
 // Goes on from a clip that's been called, to the next one or to the results.
