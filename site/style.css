@@ -173,6 +173,13 @@ button.large { min-height: 3rem; font-size: 1.05rem }
   background: var(--inside, none);
 }
 
+/* The level. */
+.page .standing { display: grid; gap: 0.5rem; padding-block: 1rem }
+.standing h3 { color: var(--muted-foreground); font-size: 0.75rem; font-weight: 400; letter-spacing: 0.08em; text-transform: uppercase }
+.standing .figure { font-family: var(--font-heading); font-size: 2.3rem; line-height: 1.2 }
+.standing .spread { color: #ced5e1 }
+.standing .best { font-size: 0.8rem }
+
 /* The results. */
 .results { display: grid; grid-template-columns: repeat(2, minmax(0, 1fr)); gap: 1.5rem 2rem }
 

@@ -6,9 +6,9 @@ import ./play { Practice, Scores }
 import ./presses
 import ./session
 import ./share { ShareButton }
+import ./standing { Standing }
 import ./threshold { Estimate }
 import ./trail { Trail }
-import ./welcome { Best }
 import ./wording { rough }
 
 pub view Results(finished: Game) {
@@ -25,7 +25,7 @@ pub view Results(finished: Game) {
         </button>
         <ShareButton finished={finished}/>
       </div>
-      <Best/>
+      <Standing/>
     </section>
     <section class="card"><Curves estimate={@estimate}/></section>
     <section class="card"><Trail answers={finished.answers()}/></section>
@@ -45,8 +45,7 @@ view Finding(estimate: Estimate) {
     "of every hop, needs {rough(threshold.ideal_threshold)} bits."
   </p>
   <p class="muted range">
-    "One game gives only a rough figure. Yours is probably between "
-    "{rough(estimate.keenest.threshold())} and {rough(estimate.dullest.threshold())} bits."
+    "One game gives only a rough figure. Yours is probably {wording.range(estimate)} bits."
   </p>
 }
 

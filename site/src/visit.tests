@@ -1,9 +1,11 @@
 // What the page tests share.
+import json
 import test_tabs { BrowserTab, TestColor, css, open_blank_tab, wait }
 import ./camera
 import ./clip { Direction, favored }
 import ./game { Game, peek }
 import ./motion { Point }
+import ./records { Records }
 
 // Starts a game on a ledge that's always the same, and waits until its first clip can be called.
 pub fn start_game(ledge: Int, browser: Str = "tab") -> BrowserTab {
@@ -25,6 +27,14 @@ pub fn load_game(tab: BrowserTab, ledge: Int) {
   tab.visit("/?ledge={ledge}")
   tab.click("Start")
   wait_for_lead_in()
+}
+
+// The first screen of a browser that has saved these records.
+pub fn open_with(records: Records, address: Str = "/") -> BrowserTab {
+  tab = open_quick_tab()
+  tab.store(:local, "records", json.encode(records))
+  tab.visit(address)
+  tab
 }
 
 // A ledge whose first clip runs this way.

@@ -1,8 +1,8 @@
 // The first screen.
 import ./game
 import ./session
+import ./standing { Standing }
 import ./waterfall { Waterfall }
-import ./wording
 
 pub view Welcome() {
   <main class="layout">
@@ -19,15 +19,7 @@ pub view Welcome() {
       </p>
       <button class="primary large" on.click={session.start()}>"Start"</button>
       <p class="muted">"There are {game.length} clips, and it takes about three minutes."</p>
-      <Best/>
+      <Standing/>
     </section>
   </main>
-}
-
-pub view Best() {
-  if session.records.best is some(bits) {
-    <p class="muted best">
-      "Your best, after {session.records.games.with_noun("game", "games")}, is {wording.rough(bits)} bits."
-    </p>
-  }
 }

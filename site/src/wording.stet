@@ -1,12 +1,17 @@
 // How the page puts its figures into words.
 import ./clip { favored }
 import ./scorecard { Answer, Outcome }
+import ./threshold { Estimate }
 
 pub fn bits(count: Int) -> Text { count.with_noun("bit", "bits") }
 
 // An estimate, with no more digits than it deserves.
 pub fn rough(figure: F64) -> Text {
   figure.to_fixed(if figure < 9.95 { 1 } else { 0 })
+}
+
+pub fn range(estimate: Estimate) -> Text {
+  "between {rough(estimate.keenest.threshold())} and {rough(estimate.dullest.threshold())}"
 }
 
 pub fn signed(number: Int) -> Text {
