@@ -174,11 +174,12 @@ button.large { min-height: 3rem; font-size: 1.05rem }
 }
 
 /* The level. */
-.page .standing { display: grid; gap: 0.5rem; padding-block: 1rem }
+.page .standing { display: grid; grid-template-columns: 1fr auto; gap: 0 0.75rem; align-items: center; padding-block: 1rem }
+.standing > p { grid-column: 1 / -1 }
 .standing h3 { color: var(--muted-foreground); font-size: 0.75rem; font-weight: 400; letter-spacing: 0.08em; text-transform: uppercase }
 .standing .figure { font-family: var(--font-heading); font-size: 2.3rem; line-height: 1.2 }
-.standing .spread { color: #ced5e1 }
-.standing .best { font-size: 0.8rem }
+.standing .spread { margin-top: 0.25rem; color: #ced5e1 }
+.standing .best { margin-top: 0.4rem; font-size: 0.8rem }
 
 /* The results. */
 .results { display: grid; grid-template-columns: repeat(2, minmax(0, 1fr)); gap: 1.5rem 2rem }
@@ -217,6 +218,25 @@ button.large { min-height: 3rem; font-size: 1.05rem }
   .history th.numeric button { align-items: end }
   .history td:first-child { padding-inline: 0 }
   .history td button { width: 100%; min-width: 0 }
+}
+
+/* The record. */
+.record .finding { align-self: start }
+.record .empty { display: grid; place-content: center; color: var(--muted-foreground); text-align: center }
+.record .listing { grid-column: 1 / -1; container: games / inline-size; padding: 0.5rem 0.75rem }
+.record .games { max-height: 26rem; margin: 0; padding-inline-end: 0 }
+.games table { width: 100%; min-width: 0; table-layout: fixed }
+
+@container games (width < 566px) {
+  .record .games { margin-inline: -0.5rem; padding-inline: 0 }
+  .games table { font-size: min(4.1cqi, 0.875rem) }
+  .games :is(th, td) { padding-inline: 0.3em; font-size: inherit }
+  .games th { white-space: normal }
+  .games th:nth-child(1) { width: 17% }
+  .games th:nth-child(2) { width: 29% }
+  .games th:nth-child(3) { width: 11% }
+  .games th:nth-child(4) { width: 20% }
+  .games th:nth-child(5) { width: 23% }
 }
 
 /* The clip is as large as the window's height allows. */

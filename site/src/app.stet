@@ -4,6 +4,7 @@ import ./help { Help }
 import ./keys
 import ./play { Play }
 import ./presses
+import ./record_screen { RecordScreen }
 import ./results { Results }
 import ./session
 import ./welcome { Welcome }
@@ -21,6 +22,7 @@ view Page() {
       <Help/>
     </header>
     match session.current {
+      _ if session.shows_record => <RecordScreen/>
       none => <Welcome/>
       some(finished) if session.shows_results => <Results finished={finished}/>
       some(current) => <Play current={current}/>

@@ -3,7 +3,7 @@ import ./visit { finish_game, load_game, open_quick_tab, start_game }
 
 with test_tabs
 
-fn is_inside(inner: BoundingBox, outer: BoundingBox) -> Bool {
+pub fn is_inside(inner: BoundingBox, outer: BoundingBox) -> Bool {
   inner.x >= outer.x
     and inner.y >= outer.y
     and inner.x + inner.width <= outer.x + outer.width

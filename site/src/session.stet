@@ -11,6 +11,9 @@ import ./records { Records }
 pub var current: Game? = none
 pub var shows_results = false
 
+// The record is shown over the first screen or the results, which are as they were on coming back.
+pub var shows_record = false
+
 live saved = storage.slot("records", Records {})
 pub live records = @saved.value
 
@@ -27,7 +30,7 @@ pub live can_call = @current is some(game) and game.answer is none and not proje
 pub fn start() {
   linked = if @current is none { router.query("ledge")?.to_int() } else { none }
   @current = Game(linked else Random.below(1_000_000))
-  @shows_results = false
+  (@shows_results, @shows_record) = (false, false)
   projector.introduce()
   scroll_to_top()
 }
@@ -60,6 +63,16 @@ pub fn move_on() {
 
     scroll_to_top()
   }
+}
+
+pub fn open_record() {
+  @shows_record = true
+  scroll_to_top()
+}
+
+pub fn close_record() {
+  @shows_record = false
+  scroll_to_top()
 }
 
 // On a phone, the button that was pressed may be far below where the clip will play.

@@ -1,9 +1,11 @@
-// The player's level, with their best below it.
+// The player's level, with their best below it and the way to their record beside it.
+import icons { Icon }
 import ./level { level_of }
+import ./presses
 import ./session
 import ./wording { rough }
 
-pub view Standing() {
+pub view Standing(has_button: Bool = true) {
   live current = level_of(session.records.listed)
 
   <section class="card standing" aria-label="Your level">
@@ -11,13 +13,20 @@ pub view Standing() {
       <h3>"Your level"</h3>
       if @current is some(found) {
         <p class="figure player">"{rough(found.estimate.likeliest.threshold())} bits"</p>
-        <p class="spread">
-          "Probably {wording.range(found.estimate)}, from {found.games.with_noun("game", "games")}."
-        </p>
-      } else {
-        <p class="spread">"None yet. It comes from games that find your threshold."</p>
       }
     </div>
+    if has_button {
+      <button on.click={if presses.accept(event) { session.open_record() }}>
+        <Icon name={icons.chart_line}/>"Your record"
+      </button>
+    }
+    <p class="spread">
+      if @current is some(found) {
+        "Probably {wording.range(found.estimate)}, from {found.games.with_noun("game", "games")}."
+      } else {
+        "None yet. It comes from games that find your threshold."
+      }
+    </p>
     if session.records.best is some(bits) {
       <p class="muted best">
         "Your best, after {session.records.games.with_noun("game", "games")}, is {rough(bits)} bits."

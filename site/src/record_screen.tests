@@ -1,0 +1,93 @@
+import test_tabs { BrowserTab, css, wait }
+import ./game { played }
+import ./history { is_inside }
+import ./level { records_at }
+import ./records { Records, new_year }
+import ./standing { no_level, standing_in }
+import ./visit { finish_game, load_game, open_quick_tab, open_with }
+
+with test_tabs
+
+pub fn rows_in(tab: BrowserTab) -> List<Text> { tab.texts(css(".games tbody tr")) }
+
+// A test's clock starts on this day.
+pub const today = "Mar 1, 2027"
+
+test "the record is empty at first, and leads back to the first screen" {
+  tab = open_with(Records {})
+  tab.click("Your record")
+  expect tab.has_text(css("main"), "Your record is empty.") and rows_in(tab).is_empty()
+  expect standing_in(tab) == [no_level]
+  tab.click("Back")
+  expect tab.is_visible("Start")
+}
+
+test "finished games are listed newest first, without practice, and a reload changes nothing" {
+  set_time_limit(300s)
+  tab = open_quick_tab()
+  for (ledge, senses) in [(11, 6), (12, 12), (13, 1000), (11, 1)] {
+    load_game(tab, ledge)
+    _ = finish_game(tab, ledge, senses)
+  }
+
+  tab.click("Your record")
+  for _ in 0..2 {
+    expect rows_in(tab)
+      == ["3 {today} 0 20 None", "2 {today} 15 20 13 bits", "1 {today} 16 20 5.9 bits"]
+    expect standing_in(tab) == [
+      "9.5 bits",
+      "Probably between 6.3 and 16, from 2 games.",
+      "Your best, after 3 games, is 5.9 bits.",
+    ]
+    tab.reload()
+    tab.click("Your record")
+  }
+}
+
+test "a game is dated by the player's own day, and the record leads back to its results" {
+  set_time_limit(180s)
+  tab = open_quick_tab()
+  tab.set_time_zone("Pacific/Honolulu")
+  load_game(tab, 11)
+  _ = finish_game(tab, 11, 6)
+  wait(48h)
+  tab.click("Your record")
+  expect rows_in(tab) == ["1 Feb 28, 2027 16 20 5.9 bits"]
+  tab.click("Back")
+  expect tab.texts(css("h2")) == ["You sense time's direction at about 5.9 bits."]
+}
+
+// The first of these set the best.
+pub fn hundred_games() -> Records {
+  var records = records_at([6])
+  others = [20, 12, 40, 1000, 9].map(senses => played(12, senses).answers())
+  for i in 0..99 { records.add(12, others[i % 5], new_year, is_practice: false) }
+
+  records
+}
+
+fn scroll_list(tab: BrowserTab, pixels: F64) {
+  tab.hover(css(".games"))
+  tab.scroll_by(css(".games"), 0.0, pixels)
+  wait(500ms)
+}
+
+test "a game after the hundredth pushes the first off the list, and the whole record fits a phone" {
+  set_time_limit(300s)
+  tab = open_with(hundred_games())
+  load_game(tab, 13)
+  _ = finish_game(tab, 13, 20)
+  tab.click("Your record")
+  expect tab.texts(css(".best")) == ["Your best, after 101 games, is 5.9 bits."]
+  for (width, height) in [(320, 568), (390, 800), (600, 900), (844, 390), (1280, 800)] {
+    tab.resize(width, height)
+    scroll_list(tab, -9000.0)
+    expect rows_in(tab)[0].starts_with("101 {today} ")
+    scroll_list(tab, 9000.0)
+    expect rows_in(tab).last()?.starts_with("2 Jan 1, 2027 ") == true
+
+    list = tab.bounding_box(css(".games"))
+    expect tab.bounding_boxes(css(".games th")).all(heading => is_inside(heading, list))
+    expect not tab.overflows_horizontally(css("html, .card, .games, .games th, .games td"))
+  }
+}
