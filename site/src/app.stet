@@ -21,11 +21,18 @@ view Page() {
       </h1>
       <Help/>
     </header>
-    match session.current {
-      _ if session.shows_record => <RecordScreen/>
-      none => <Welcome/>
-      some(finished) if session.shows_results => <Results finished={finished}/>
-      some(current) => <Play current={current}/>
+    if session.reopened is some(old_game) {
+      <Results finished={old_game.game} listed={old_game.listed}/>
+    } else {
+      match session.current {
+        _ if session.shows_record => <RecordScreen/>
+        none => <Welcome/>
+        some(finished) if session.shows_results => <Results
+          finished={finished}
+          is_practice={session.is_practice}
+        />
+        some(current) => <Play current={current}/>
+      }
     }
     <toasts.ToastList/>
   </div>

@@ -1,9 +1,11 @@
-// The record's list of finished games, newest first.
+// The record's list of finished games, newest first. A row opens its game's results.
 import fields
 import locale
 import extra/data_table
+import ./presses
 import ./records { Listed }
 import ./scorecard { card_of }
+import ./session
 import ./wording { rough }
 
 data Row { number: Int, day: Text, player: Int, ideal: Int, threshold: Text }
@@ -24,6 +26,7 @@ fn row_for(game: Listed) -> Row {
 }
 
 pub view GameList(listed: List<Listed>) {
+  var chosen: Int? = none
   live rows = listed.reversed().map(game => row_for(game))
   live columns = [
     data_table.column("number", "Game", sortable: false),
@@ -34,5 +37,24 @@ pub view GameList(listed: List<Listed>) {
   ]
   live table = data_table.table(@rows, row => "{row.number}", @columns, is_paged: false)
 
-  <data_table.Table table={@table} label="Your games" cards={false} class="games"/>
+  fn open(row: Row) {
+    @chosen = row.number
+    if listed.first_where(game => game.number == row.number) is some(game) { session.reopen(game) }
+  }
+
+  <data_table.Table table={@table} label="Your games" cards={false} class="games">
+    view cell(row, field) {
+      match field {
+        "number" => <button
+          class="link row-link"
+          aria-label="Open game {row.number}"
+          aria-busy={session.reopen.running and @chosen == row.number}
+          on.click={if presses.accept(event) { open(row) }}
+        >
+          {row.number}
+        </button>
+        else => "{@table.cell_text(row, field)}"
+      }
+    }
+  </data_table.Table>
 }

@@ -21,7 +21,7 @@ pub view Play(current: Game) {
       <Watch footage={current.footage()}/>
     }
     <div class="panel">
-      <Practice/>
+      if session.is_practice { <Practice/> }
       <section class="card turn" aria-live="polite">
         if current.answer is some(answer) {
           <Verdict answer={answer}/>
@@ -91,12 +91,10 @@ view CallButton(direction: Direction, keys: shortcuts.Keys, children: view()) {
 }
 
 pub view Practice() {
-  if session.is_practice {
-    <p class="muted practice">
-      <span class="badge">"Practice"</span>
-      " You've seen answers on this ledge, so this game isn't recorded."
-    </p>
-  }
+  <p class="muted practice">
+    <span class="badge">"Practice"</span>
+    " You've seen answers on this ledge, so this game isn't recorded."
+  </p>
 }
 
 pub view Scores(card: Scorecard) {

@@ -3,8 +3,9 @@ import ./game { played }
 import ./history { is_inside }
 import ./level { records_at }
 import ./records { Records, new_year }
+import ./session { says_practice }
 import ./standing { no_level, standing_in }
-import ./visit { finish_game, load_game, open_quick_tab, open_with }
+import ./visit { finish_game, load_game, open_quick_tab, open_with, start_game, wait_for_replay }
 
 with test_tabs
 
@@ -90,4 +91,86 @@ test "a game after the hundredth pushes the first off the list, and the whole re
     expect tab.bounding_boxes(css(".games th")).all(heading => is_inside(heading, list))
     expect not tab.overflows_horizontally(css("html, .card, .games, .games th, .games td"))
   }
+}
+
+// All that the results say about their own game.
+fn results_in(tab: BrowserTab) -> List<Text> {
+  tab.texts(css("h2, .range, .scores dd, .curves g text, .history tbody tr"))
+}
+
+test "a row opens the results that its game ended with, and looking changes nothing" {
+  set_time_limit(180s)
+  tab = start_game(11)
+  _ = finish_game(tab, 11, 6)
+  first_time = results_in(tab)
+  load_game(tab, 12)
+  _ = finish_game(tab, 12, 12)
+  tab.reload()
+  saved = tab.stored(:local, "records")
+
+  tab.click("Your record")
+  tab.point_at(css(`.games tr:has([aria-label="Open game 1"])`), 400.0, 10.0)
+  tab.pointer_down()
+  tab.pointer_up()
+  wait_for_replay()
+  expect tab.texts(css(".eyebrow")) == ["Game 1 · {today}"]
+  expect results_in(tab) == first_time
+  expect tab.texts(css("h2")) == ["You sense time's direction at about 5.9 bits."]
+  expect tab.texts(css(".scores dd")) == ["16 of 20", "20 of 20"]
+  clips = tab.texts(css(".history tbody tr"))
+  expect clips.size == 22 and clips.count(clip => clip.contains("Not counted")) == 2
+  expect clips[11] == "12 10 Right Forward Forward"
+  tab.click("Watch clip 12")
+  expect tab.has_text(css("dialog"), "which makes 10 bits for forward")
+  tab.click("Close")
+
+  tab.click(each("Back", "Your record"))
+  expect rows_in(tab).size == 2
+  expect tab.stored(:local, "records") == saved
+}
+
+test "Challenge a friend gives the result that's shown, and says if that game was practice" {
+  set_time_limit(180s)
+  var records = records_at([6, 12])
+  _ = records.note_ledge(11)
+  tab = open_with(records)
+  load_game(tab, 11)
+  _ = finish_game(tab, 11, 1)
+  tab.click("Challenge a friend")
+  copied = tab.copied() else ""
+  expect copied.contains("at about 1.7 bits. That was practice,") and copied.ends_with("?ledge=11")
+
+  tab.click("Your record")
+  tab.click("Open game 2")
+  wait_for_replay()
+  expect not says_practice(tab)
+  tab.click("Challenge a friend")
+  copied_later = tab.copied() else ""
+  expect copied_later.contains("at about 13 bits. Can you") and copied_later.ends_with("?ledge=12")
+
+  for _ in 0..2 {
+    wait(1s)
+    tab.click("Back")
+  }
+
+  expect tab.has_text(css("h2"), "1.7 bits") and says_practice(tab)
+}
+
+test "Play again starts a new game from a listed game's results" {
+  tab = open_with(records_at([6]))
+  tab.click("Your record")
+  tab.click("Open game 1")
+  wait_for_replay()
+  tab.click("Play again")
+  expect tab.is_visible("Clip 1 of 20")
+}
+
+test "a row shows that it's opening, and doesn't open once the record has been left" {
+  tab = open_with(records_at([6]))
+  tab.click("Your record")
+  tab.click("Open game 1")
+  expect tab.attribute("Open game 1", "aria-busy") == "true"
+  tab.click("Back")
+  wait_for_replay()
+  expect tab.is_visible("Start")
 }

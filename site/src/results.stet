@@ -1,9 +1,12 @@
 // The last screen: how little evidence the player needs, beside the ideal observer.
+import icons { Icon }
+import locale
 import ./curves { Curves }
 import ./game { Game }
 import ./history { History }
 import ./play { Practice, Scores }
 import ./presses
+import ./records { Listed }
 import ./session
 import ./share { ShareButton }
 import ./standing { Standing }
@@ -11,19 +14,21 @@ import ./threshold { Estimate }
 import ./trail { Trail }
 import ./wording { rough }
 
-pub view Results(finished: Game) {
+// `listed` is the game's row, if it was opened from the record.
+pub view Results(finished: Game, is_practice: Bool = false, listed: Listed? = none) {
   live estimate = threshold.estimate(finished.card)
 
   <main class="results">
     <section class="panel finding">
-      <Practice/>
+      if listed is some(row) { <Reopened row={row}/> }
+      if is_practice { <Practice/> }
       if @estimate is some(found) { <Finding estimate={found}/> } else { <NoFinding/> }
       <Scores card={finished.card}/>
       <div class="row">
         <button class="primary large" on.click={if presses.accept(event) { session.start() }}>
           "Play again"
         </button>
-        <ShareButton finished={finished}/>
+        <ShareButton finished={finished} is_practice={is_practice}/>
       </div>
       <Standing/>
     </section>
@@ -31,6 +36,15 @@ pub view Results(finished: Game) {
     <section class="card"><Trail answers={finished.answers()}/></section>
     <section class="card"><History rounds={finished.rounds}/></section>
   </main>
+}
+
+view Reopened(row: Listed) {
+  <header class="row">
+    <p class="eyebrow">"Game {row.number} · {locale.date(row.day)}"</p>
+    <button class="end" on.click={if presses.accept(event) { session.open_record() }}>
+      <Icon name={icons.arrow_left}/>"Back"
+    </button>
+  </header>
 }
 
 view Finding(estimate: Estimate) {

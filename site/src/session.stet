@@ -5,7 +5,8 @@ import storage
 import ./clip { Direction }
 import ./game { Game }
 import ./projector
-import ./records { Records }
+import ./records { Listed, Records }
+import ./scorecard { Answer }
 
 // This is none on the first screen.
 pub var current: Game? = none
@@ -13,6 +14,10 @@ pub var shows_results = false
 
 // The record is shown over the first screen or the results, which are as they were on coming back.
 pub var shows_record = false
+
+// A listed game whose results are shown over the record.
+pub data Reopened { listed: Listed, game: Game }
+pub var reopened: Reopened? = none
 
 live saved = storage.slot("records", Records {})
 pub live records = @saved.value
@@ -30,7 +35,7 @@ pub live can_call = @current is some(game) and game.answer is none and not proje
 pub fn start() {
   linked = if @current is none { router.query("ledge")?.to_int() } else { none }
   @current = Game(linked else Random.below(1_000_000))
-  (@shows_results, @shows_record) = (false, false)
+  (@shows_results, @shows_record, @reopened) = (false, false, none)
   projector.introduce()
   scroll_to_top()
 }
@@ -66,11 +71,32 @@ pub fn move_on() {
 }
 
 pub fn open_record() {
-  @shows_record = true
+  (@shows_record, @reopened) = (true, none)
   scroll_to_top()
 }
 
+pub action reopen(listed: Listed) {
+  restart if running
+
+  @reopened = Reopened { listed, game: await replayed(listed.ledge, listed.answers) }
+  scroll_to_top()
+}
+
+// The game that these answers were given in, as it was at the last one's verdict. Finding its clips
+// again can take seconds, so the page is left free between them.
+fn replayed(ledge: Int, answers: [Answer]) -> Game {
+  var game = Game(ledge)
+  for answer in answers {
+    await sleep(1ms)
+    game.advance()
+    game.call(answer.call)
+  }
+
+  game
+}
+
 pub fn close_record() {
+  reopen.stop()
   @shows_record = false
   scroll_to_top()
 }

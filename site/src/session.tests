@@ -5,7 +5,7 @@ import ./visit {
 
 with test_tabs
 
-fn says_practice(tab: BrowserTab) -> Bool { tab.screen().lower_ascii().contains("practice") }
+pub fn says_practice(tab: BrowserTab) -> Bool { tab.screen().lower_ascii().contains("practice") }
 
 test "a replayed ledge is practice, and changes neither the best nor the count of games" {
   set_time_limit(300s)

@@ -47,6 +47,9 @@ pub fn ledge_opening(direction: Direction) -> Int {
 
 pub fn wait_for_lead_in() { wait(700ms) }
 
+// A saved game's clips are found again one at a time.
+pub fn wait_for_replay() { wait(600ms) }
+
 // Makes this call on the page, and in a game of the test's own that has the same ledge.
 pub fn call_both(tab: BrowserTab, edit twin: Game, direction: Direction) {
   tab.click(direction.label)
