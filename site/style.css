@@ -191,6 +191,15 @@ button.large { min-height: 3rem; font-size: 1.05rem }
 .finding .facts { max-width: 23rem }
 .finding button.large { padding-inline: 1.5rem }
 
+/* Where the results have two columns, the level is a strip across both. */
+@media (width > 56rem) {
+  .results > .standing { grid-area: 2 / 1 / auto / -1; grid-template-columns: auto 1fr auto; column-gap: 2.5rem }
+  .results > .standing > :not(p) { grid-row: 1 / 3 }
+  .results > .standing > p { grid-column: 2; margin-top: 0.3rem }
+  .results > .standing > button { grid-column: 3 }
+  .results > .standing > p:only-of-type { grid-row: 1 / 3; margin: 0 }
+}
+
 .ideal { --outcome: #cbd5e1; --inside: var(--outcome); color: var(--outcome) }
 .player { --outcome: #6fdca4; --inside: var(--outcome); color: var(--outcome) }
 
@@ -221,22 +230,37 @@ button.large { min-height: 3rem; font-size: 1.05rem }
 }
 
 /* The record. */
-.record .finding { align-self: start }
-.record .empty { display: grid; place-content: center; color: var(--muted-foreground); text-align: center }
-.record .listing { grid-column: 1 / -1; container: games / inline-size; padding: 0.5rem 0.75rem }
-.record .games { max-height: 26rem; margin: 0; padding-inline-end: 0 }
+.record { align-items: start }
+.record .finding { align-self: start; gap: 0.9rem }
+.comparison strong { color: var(--foreground); font-weight: 600 }
+.record .empty { align-self: stretch; display: grid; place-content: center; color: var(--muted-foreground); text-align: center }
+.record .listing { container: games / inline-size; padding: 0.5rem 0.75rem }
+.record .games { max-height: min(40rem, 80dvh); margin: 0 }
 .games table { width: 100%; min-width: 0; table-layout: fixed }
+.games th { white-space: normal }
+.games th:nth-child(1) { width: 16% }
+.games th:nth-child(2) { width: 30% }
+.games th:nth-child(3) { width: 11% }
+.games th:nth-child(4) { width: 20% }
+.games th:nth-child(5) { width: 23% }
+.games .row-link { color: var(--primary); font-size: inherit; text-decoration: underline; text-underline-offset: 0.2em }
+
+.one-game { --outcome: #7cc8f0; --inside: var(--outcome); color: var(--outcome) }
+.trend .tick { text-anchor: middle }
+.trend rect { fill: currentColor; fill-opacity: 0.14 }
+.trend circle { fill: currentColor }
+.trend g line { stroke: currentColor }
+.trend g text { fill: currentColor; font-weight: 600; dominant-baseline: central }
+.trend .player line { stroke-width: 2 }
+.trend .ideal line { stroke-dasharray: 4 3 }
+.trend .one-game line { stroke-opacity: 0.5; stroke-linecap: round }
+.trend li:not(.one-game)::before { width: 1rem; height: 0; border-width: 2px 0 0; border-radius: 0; background: none }
+.trend li.ideal::before { border-style: dashed }
 
 @container games (width < 566px) {
   .record .games { margin-inline: -0.5rem; padding-inline: 0 }
   .games table { font-size: min(4.1cqi, 0.875rem) }
   .games :is(th, td) { padding-inline: 0.3em; font-size: inherit }
-  .games th { white-space: normal }
-  .games th:nth-child(1) { width: 17% }
-  .games th:nth-child(2) { width: 29% }
-  .games th:nth-child(3) { width: 11% }
-  .games th:nth-child(4) { width: 20% }
-  .games th:nth-child(5) { width: 23% }
 }
 
 /* The clip is as large as the window's height allows. */
@@ -268,7 +292,7 @@ dialog.help { width: min(100vw - 1rem, 40rem); max-width: none }
   .layout, .results { grid-template-columns: minmax(0, 1fr); gap: 0.75rem }
   .turn { min-height: 0 }
   .turn h2, .verdict h2 { font-size: 1.45rem }
-  .curves text { font-size: 13px }
+  .curves text, .trend text { font-size: 13px }
 }
 
 /* A phone on its side has room for two columns, but not for one above the other. */

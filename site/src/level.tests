@@ -1,5 +1,5 @@
 import ./records { Records, add_game }
-import ./scorecard { Answer }
+import ./threshold { Observer }
 import ./wording { rough }
 
 // A game for each of these, on ledges from 11 up, by a player who senses that many bits.
@@ -43,4 +43,33 @@ test "calls on blanks make no difference to the level" {
   }
 
   expect flipped != listed and level_of(flipped) == level_of(listed)
+}
+
+fn change_at(senses: [Int]) -> Change? { progress_of(records_at(senses).listed)?.change }
+
+test "progress compares the latest five games with the five before, once ten found a threshold" {
+  set_time_limit(120s)
+  (keen, dull) = (List.filled(5, 6), List.filled(5, 20))
+  expect change_at(dull + keen[..4]) is none
+  expect change_at(dull + keen[..4] + [1000]) is none
+  expect change_at(dull + keen) == :keener
+  expect change_at(keen + dull) == :duller
+  expect change_at(keen + keen) == :unclear
+  expect change_at([1, 1, 1] + dull + [1000] + keen + [1000]) == :keener
+  expect change_at(dull + keen + keen) == :unclear
+}
+
+fn spanning(low: F64, high: F64) -> Estimate {
+  keenest = Observer { blur: low }
+  Estimate { keenest, likeliest: keenest, dullest: Observer { blur: high } }
+}
+
+test "ranges that overlap or touch aren't clearly apart, even if they touch only as they're shown" {
+  expect is_clearly_below(spanning(2.0, 4.0), spanning(4.4, 9.0))
+  expect not is_clearly_below(spanning(2.0, 4.0), spanning(4.0, 9.0))
+  expect not is_clearly_below(spanning(2.0, 5.0), spanning(4.0, 9.0))
+  expect not is_clearly_below(spanning(4.4, 9.0), spanning(2.0, 4.0))
+
+  // Both of these ends are shown as 1.7.
+  expect not is_clearly_below(spanning(0.125, 0.25), spanning(0.28, 1.0))
 }

@@ -1,9 +1,12 @@
 // The player's record: their level, and the games that they've finished.
 import icons { Icon }
 import ./game_list { GameList }
+import ./level { Change, Progress }
 import ./presses
 import ./session
 import ./standing { Standing }
+import ./trend { Trend }
+import ./wording { rough }
 
 pub view RecordScreen() {
   live listed = session.records.listed
@@ -17,6 +20,10 @@ pub view RecordScreen() {
         </button>
       </header>
       <Standing has_button={false}/>
+      if level.progress_of(@listed) is some(found) { <Comparison progress={found}/> }
+      if @listed.any(game => game.estimate() is not none) {
+        <section class="card"><Trend listed={@listed} level={level.level_of(@listed)}/></section>
+      }
     </section>
     if @listed.is_empty() {
       <section class="card empty">
@@ -26,4 +33,21 @@ pub view RecordScreen() {
       <section class="card listing"><GameList listed={@listed}/></section>
     }
   </main>
+}
+
+table headline(change: Change) -> Str {
+  :keener  => "You're keener."
+  :duller  => "You're duller."
+  :unclear => "There's no clear change."
+}
+
+view Comparison(progress: Progress) {
+  <p class="comparison">
+    <strong>{headline(progress.change)}</strong>" The five games before gave "
+    if progress.earlier?.estimate is some(found) {
+      "{rough(found.likeliest.threshold())} bits, {wording.range(found)}."
+    } else {
+      "no figure."
+    }
+  </p>
 }

@@ -87,6 +87,8 @@ test "a game after the hundredth pushes the first off the list, and the whole re
     scroll_list(tab, 9000.0)
     expect rows_in(tab).last()?.starts_with("2 Jan 1, 2027 ") == true
 
+    chart = tab.bounding_box(css(".card:has(> .trend)"))
+    expect tab.bounding_boxes(css(".trend :is(text, circle)")).all(mark => is_inside(mark, chart))
     list = tab.bounding_box(css(".games"))
     expect tab.bounding_boxes(css(".games th")).all(heading => is_inside(heading, list))
     expect not tab.overflows_horizontally(css("html, .card, .games, .games th, .games td"))
@@ -173,4 +175,18 @@ test "a row shows that it's opening, and doesn't open once the record has been l
   tab.click("Back")
   wait_for_replay()
   expect tab.is_visible("Start")
+}
+
+test "once ten games have found a threshold, the record says how the level has changed" {
+  set_time_limit(120s)
+  (first, rest, games, level, comparison) = each(
+    (20, 6, 9, "10 bits", ""),
+    (20, 6, 10, "5.9 bits", "You're keener. The five games before gave 22 bits, between 17 and 29."),
+    (6, 20, 10, "22 bits", "You're duller. The five games before gave 5.9 bits, between 4.7 and 7.4."),
+    (6, 6, 10, "5.9 bits", "There's no clear change. The five games before gave 5.9 bits, between 4.7 and 7.4."),
+  )
+  tab = open_with(records_at(List.filled_by(games, i => if i < 5 { first } else { rest })))
+  tab.click("Your record")
+  expect standing_in(tab)[0] == level
+  expect tab.texts(css(".comparison")).join("") == comparison
 }

@@ -30,8 +30,8 @@ pub view Results(finished: Game, is_practice: Bool = false, listed: Listed? = no
         </button>
         <ShareButton finished={finished} is_practice={is_practice}/>
       </div>
-      <Standing/>
     </section>
+    <Standing/>
     <section class="card"><Curves estimate={@estimate}/></section>
     <section class="card"><Trail answers={finished.answers()}/></section>
     <section class="card"><History rounds={finished.rounds}/></section>
