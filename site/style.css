@@ -108,10 +108,15 @@ button.large { min-height: 3rem; font-size: 1.05rem }
 
 .welcome { align-self: center; gap: 1.1rem }
 .welcome h2 { font-size: clamp(1.9rem, 4vw, 2.6rem) }
+.welcome .row button { flex: auto }
 .welcome > p:not(.muted) { color: #ced5e1; font-size: 1.05rem; line-height: 1.55 }
 
 .practice { display: flex; align-items: center; gap: 0.6rem; font-size: 0.8rem; line-height: 1.25 }
 .practice .badge { flex: none }
+
+.giving-up { display: flex; align-items: center; gap: 0.5rem; color: #ff8a80; font-size: 0.875rem; line-height: 1.25 }
+.giving-up svg { flex: none }
+.giving-up button { font: inherit; text-decoration: underline }
 
 /* The question and the verdict take the same room, so that nothing below them jumps. */
 .turn { display: flex; flex-direction: column; gap: 0.9rem; min-height: 20.5rem }
@@ -293,6 +298,9 @@ dialog.help { width: min(100vw - 1rem, 40rem); max-width: none }
   .turn { min-height: 0 }
   .turn h2, .verdict h2 { font-size: 1.45rem }
   .curves text, .trend text { font-size: 13px }
+
+  /* The warning takes the question's place, so that the calls stay on the screen. */
+  .turn:has(.giving-up) h2 { position: absolute; clip-path: inset(50%); pointer-events: none }
 }
 
 /* A phone on its side has room for two columns, but not for one above the other. */

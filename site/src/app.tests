@@ -44,13 +44,13 @@ test "the clip and both calls are on the screen together, on a phone or a laptop
   expect not tab.overflows_horizontally(css("html"))
 }
 
-test "the mark of a practice game is on the screen too, and pushes neither call off it" {
+test "the mark of practice and the warning of giving up are on the screen too, with both calls" {
   (width, height) = each((360, 640), (844, 390), (1280, 600))
   tab = start_game(7)
   tab.click("Forward")
   tab.resize(width, height)
   load_game(tab, 7)
-  for target in [css(".practice"), css("canvas"), "Backward", "Forward"] {
+  for target in [css(".practice"), css(".giving-up"), css("canvas"), "Backward", "Forward"] {
     box = tab.bounding_box(target)
     expect box.y >= 0.0 and box.y + box.height <= F64(height)
   }

@@ -4,7 +4,7 @@ import ./wording { rough }
 
 // A game for each of these, on ledges from 11 up, by a player who senses that many bits.
 pub fn records_at(senses: [Int]) -> Records {
-  var records = Records {}
+  var records = Records()
   for i, bits in senses { add_game(edit records, 11 + i, bits) }
 
   records

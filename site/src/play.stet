@@ -6,6 +6,7 @@ import ./film { Film }
 import ./game { Game }
 import ./presses
 import ./projector
+import ./records { Stop }
 import ./review { Review }
 import ./scorecard { Scorecard }
 import ./screen { Screen }
@@ -23,7 +24,9 @@ pub view Play(current: Game) {
     <div class="panel">
       if session.is_practice { <Practice/> }
       <section class="card turn" aria-live="polite">
-        if current.answer is some(answer) {
+        if session.stop is some(why) {
+          <Stopped why={why}/>
+        } else if current.answer is some(answer) {
           <Verdict answer={answer}/>
           <button
             class="primary large"
@@ -68,6 +71,15 @@ view Watch(footage: Film) {
 view Question(number: Int) {
   <p class="eyebrow">"Clip {number} of {game.length}"</p>
   <h2>"Which way is time running?"</h2>
+  if session.would_give_up {
+    <p class="giving-up">
+      <Icon name={icons.triangle_alert}/>
+      <span>
+        "Calling this clip gives up your unfinished game for good. "
+        <button class="link" on.click={if presses.accept(event) { session.leave() }}>"Go back"</button>
+      </span>
+    </p>
+  }
   <div class="calls">
     <CallButton direction={:backward} keys="left"><Icon name={icons.rewind}/></CallButton>
     <CallButton direction={:forward} keys="right"><Icon name={icons.fast_forward}/></CallButton>
@@ -75,6 +87,22 @@ view Question(number: Int) {
   <p class="muted hint">
     "Grains would rather fall than climb, and they drift with the current (›)."
   </p>
+}
+
+view Stopped(why: Stop) {
+  match why {
+    :gone_on => {
+      <h2>"This game has gone on elsewhere."</h2>
+      <p>"It was continued in another tab, and a clip can be called only once."</p>
+    }
+    :given_up => {
+      <h2>"This game was given up."</h2>
+      <p>"A new game was begun in another tab, and only one is kept."</p>
+    }
+  }
+  <button class="primary large" on.click={if presses.accept(event) { session.leave() }}>
+    "Go to the first screen"
+  </button>
 }
 
 view CallButton(direction: Direction, keys: shortcuts.Keys, children: view()) {

@@ -1,8 +1,7 @@
 import test_tabs { BrowserTab, css, wait }
-import ./game { played }
 import ./history { is_inside }
 import ./level { records_at }
-import ./records { Records, new_year }
+import ./records { Records, hundred_games }
 import ./session { says_practice }
 import ./standing { no_level, standing_in }
 import ./visit { finish_game, load_game, open_quick_tab, open_with, start_game, wait_for_replay }
@@ -15,7 +14,7 @@ pub fn rows_in(tab: BrowserTab) -> List<Text> { tab.texts(css(".games tbody tr")
 pub const today = "Mar 1, 2027"
 
 test "the record is empty at first, and leads back to the first screen" {
-  tab = open_with(Records {})
+  tab = open_with(Records())
   tab.click("Your record")
   expect tab.has_text(css("main"), "Your record is empty.") and rows_in(tab).is_empty()
   expect standing_in(tab) == [no_level]
@@ -56,15 +55,6 @@ test "a game is dated by the player's own day, and the record leads back to its 
   expect rows_in(tab) == ["1 Feb 28, 2027 16 20 5.9 bits"]
   tab.click("Back")
   expect tab.texts(css("h2")) == ["You sense time's direction at about 5.9 bits."]
-}
-
-// The first of these set the best.
-pub fn hundred_games() -> Records {
-  var records = records_at([6])
-  others = [20, 12, 40, 1000, 9].map(senses => played(12, senses).answers())
-  for i in 0..99 { records.add(12, others[i % 5], new_year, is_practice: false) }
-
-  records
 }
 
 fn scroll_list(tab: BrowserTab, pixels: F64) {
@@ -133,9 +123,7 @@ test "a row opens the results that its game ended with, and looking changes noth
 
 test "Challenge a friend gives the result that's shown, and says if that game was practice" {
   set_time_limit(180s)
-  var records = records_at([6, 12])
-  _ = records.note_ledge(11)
-  tab = open_with(records)
+  tab = open_with(records_at([6, 12]))
   load_game(tab, 11)
   _ = finish_game(tab, 11, 1)
   tab.click("Challenge a friend")

@@ -1,11 +1,13 @@
 // What's remembered from one visit to the next.
 import json { Json }
 import time { Date }
+import ./game
 import ./scorecard { Answer, card_of }
 import ./threshold { Estimate }
 
 const most_ledges = 200
-pub const most_listed = 100
+const most_listed = 100
+const most_given_up = 200
 
 // A finished game. Its answers give its figures at once, and with its ledge they give its clips.
 pub data Listed { number: Size, day: Date, ledge: Int, answers: List<Answer> }
@@ -13,31 +15,83 @@ pub Listed is Json
 
 pub fn Listed.estimate(self) -> Estimate? { threshold.estimate(card_of(@answers)) }
 
-// `best` is the lowest threshold so far, in bits. `ledges` are those on which a clip has been
-// called. They and the `listed` games have the latest last.
-pub data Records {
-  games: Size = 0,
-  best: F64? = none,
-  ledges: List<Int> = [],
-  listed: List<Listed> = [],
+// A game as it stood after one of its calls. `serial` tells it from any other on the same ledge.
+pub data Sitting { serial: Size, ledge: Int, is_practice: Bool, answers: List<Answer> }
+pub Sitting is Json
+
+// A blank isn't one of the twenty, so it has the same number as the clip after it.
+pub fn Sitting.next_clip(self) -> Int { card_of(@answers).answers.size + 1 }
+
+pub fn Sitting.after(self, answer: Answer) -> Sitting {
+  Sitting { ..self, answers: @answers + [answer] }
+}
+
+// Each list has its latest last.
+pub type Records {
+  pub readonly games: Size = 0,
+  // The lowest threshold so far, in bits.
+  pub readonly best: F64? = none,
+  // Those on which a clip has been called.
+  pub readonly ledges: List<Int> = [],
+  pub readonly listed: List<Listed> = [],
+  // The one game that can be continued.
+  pub readonly unfinished: Sitting? = none,
+  last_serial: Size = 0,
+  // Their serials, so that a tab that still shows one can say what became of it.
+  given_up: List<Size> = [],
 }
 
 pub Records is Json
 
-pub fn Records.add(edit self, ledge: Int, answers: [Answer], day: Date, is_practice: Bool) {
+pub fn Records.new() -> Records { Records {} }
+
+// Takes a game's first call, which gives up any other game.
+pub fn Records.begin(edit self, ledge: Int, first: Answer) -> Sitting {
+  if @unfinished is some(other) { @given_up.push(other.serial) }
+  if @given_up.size > most_given_up { @given_up.remove(0) }
+  is_practice = @note_ledge(ledge)
+  @last_serial += 1
+  sitting = Sitting { serial: @last_serial, ledge, is_practice, answers: [first] }
+  @unfinished = sitting
+  sitting
+}
+
+// Takes a later call, from a tab that has seen the game as far as `seen`. It's refused, and this
+// returns false, unless that's just where the unfinished game stands.
+pub fn Records.go_on(edit self, seen: Sitting, answer: Answer, day: Date) -> Bool {
+  if @unfinished != seen { return false }
+  now = seen.after(answer)
+  if now.next_clip() <= game.length {
+    @unfinished = now
+  } else {
+    @unfinished = none
+    @add(now.ledge, now.answers, day, is_practice: now.is_practice)
+  }
+
+  true
+}
+
+pub type Stop = gone_on | given_up
+
+// Why a tab that has seen a game as far as this can make no more calls, if it can't.
+pub fn Records.stop_for(self, seen: Sitting) -> Stop? {
+  if @unfinished == seen { none } else if @given_up.has(seen.serial) { :given_up } else { :gone_on }
+}
+
+fn Records.add(edit self, ledge: Int, answers: [Answer], day: Date, is_practice: Bool) {
   claim if is_practice { identical(self, old self) } else { @games == old @games + 1 }
   claim @ledges == old @ledges
 
   if is_practice { return }
   @games += 1
-  game = Listed { number: @games, day, ledge, answers }
-  if game.estimate()?.likeliest.threshold() is some(bits) { @best = min(bits, @best else bits) }
-  @listed.push(game)
+  row = Listed { number: @games, day, ledge, answers }
+  if row.estimate()?.likeliest.threshold() is some(bits) { @best = min(bits, @best else bits) }
+  @listed.push(row)
   if @listed.size > most_listed { @listed.remove(0) }
 }
 
 // Notes a game's first call. Returns whether an earlier game had made one on this ledge.
-pub fn Records.note_ledge(edit self, ledge: Int) -> Bool {
+fn Records.note_ledge(edit self, ledge: Int) -> Bool {
   claim result == old @ledges.has(ledge)
   claim identical((@games, @best), (old @games, old @best))
   claim @ledges.last() == ledge

@@ -66,7 +66,7 @@ fn markup(tab: BrowserTab, root: Str, except: Str = ".nothing") -> List<Text> {
 // The page as a clip begins, partway through, at its end and as it's watched again, and last as
 // it's reviewed.
 fn first_clip_on(ledge: Int) -> List<List<Text>> {
-  tab = start_game(ledge)
+  tab = start_game(ledge, browser: "for {ledge}")
   var seen = List<List<Text>>()
   for time in [0s, 1s, 3s] {
     wait(time)

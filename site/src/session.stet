@@ -5,7 +5,7 @@ import storage
 import ./clip { Direction }
 import ./game { Game }
 import ./projector
-import ./records { Listed, Records }
+import ./records { Listed, Records, Sitting, Stop }
 import ./scorecard { Answer }
 
 // This is none on the first screen.
@@ -19,45 +19,89 @@ pub var shows_record = false
 pub data Reopened { listed: Listed, game: Game }
 pub var reopened: Reopened? = none
 
-live saved = storage.slot("records", Records {})
+live saved = storage.slot("records", Records())
 pub live records = @saved.value
 
-// Whether this game's ledge had already been played when its first clip was called.
-var is_replay = false
+// The current game, as this tab last saved it. This is none until its first call.
+var sitting: Sitting? = none
 
 // Until the first call, another tab can still make this game practice.
 pub live is_practice = @current is some(game)
-  and if game.rounds.is_empty() { @records.ledges.has(game.ledge) } else { @is_replay }
+  and (@sitting?.is_practice else @records.ledges.has(game.ledge))
 
-pub live can_call = @current is some(game) and game.answer is none and not projector.is_leading_in
+// Whether a call in this game would give up another.
+pub live would_give_up = @sitting is none and @records.unfinished is not none
+
+// Why this tab's game can't go on here, if it can't.
+pub live stop: Stop? = match (@current, @sitting) {
+  (some(game), some(seen)) if not game.is_over() => @records.stop_for(seen)
+  else => none
+}
+
+pub live can_call = @current is some(game)
+  and game.answer is none
+  and @stop is none
+  and not projector.is_leading_in
 
 // A link can name the ledge for the first game, so that two people can play the same one.
 pub fn start() {
+  resume.stop()
   linked = if @current is none { router.query("ledge")?.to_int() } else { none }
-  @current = Game(linked else Random.below(1_000_000))
+  play(Game(linked else Random.below(1_000_000)), none)
+}
+
+// Goes on with the unfinished game, from the first clip that hasn't been called.
+pub action resume() {
+  skip if running
+
+  @saved.read_again()
+  kept = @records.unfinished else return
+  var game = await replayed(kept.ledge, kept.answers)
+  game.advance()
+  play(game, kept)
+}
+
+fn play(game: Game, so_far: Sitting?) {
+  (@current, @sitting) = (game, so_far)
   (@shows_results, @shows_record, @reopened) = (false, false, none)
   projector.introduce()
   scroll_to_top()
 }
 
+// The verdict is shown only once the records have taken the call.
 pub fn call(direction: Direction) {
   if not @can_call { return }
-  if edit @current is some(game) { game.call(direction) }
-  if @current is some(game) and game.rounds.size == 1 { note_ledge(game.ledge) }
-  if @current is some(game) and game.is_over() { remember(game) }
+  var called = copy @current else return
+  called.call(direction)
+  answer = called.answer else panic("a call gives an answer")
+  @sitting = keep(called.ledge, answer) else return
+  @current = called
   projector.play_from_start()
 }
 
-fn note_ledge(ledge: Int) { @is_replay = @saved.change(it => it.note_ledge(ledge)) }
-
-fn remember(finished: Game) {
+// Returns the game with this answer in it, or none if the call was refused.
+fn keep(ledge: Int, answer: Answer) -> Sitting? {
+  seen = @sitting else return begin(ledge, answer)
   today = locale.local_date(Clock.now()) else panic("the browser knows its own time zone")
-  was_practice = @is_practice
-  @saved.change(it => it.add(finished.ledge, finished.answers(), today, is_practice: was_practice))
+  if @saved.change(it => it.go_on(seen, answer, today)) { seen.after(answer) } else { none }
+}
+
+// A tab that was asleep may not have heard of the game that it would give up. Then this call only
+// brings up the warning.
+fn begin(ledge: Int, first: Answer) -> Sitting? {
+  was_warned = @would_give_up
+  @saved.change(it => if was_warned or it.unfinished is none { it.begin(ledge, first) } else { none })
+}
+
+// Goes back to the first screen.
+pub fn leave() {
+  (@current, @sitting) = (none, none)
+  scroll_to_top()
 }
 
 // Goes on from a clip that's been called, to the next one or to the results.
 pub fn move_on() {
+  if @stop is not none { return }
   if edit @current is some(game) and game.answer is not none {
     if game.is_over() {
       @shows_results = true
@@ -71,6 +115,7 @@ pub fn move_on() {
 }
 
 pub fn open_record() {
+  resume.stop()
   (@shows_record, @reopened) = (true, none)
   scroll_to_top()
 }

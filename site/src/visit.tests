@@ -66,6 +66,12 @@ pub fn advance_both(tab: BrowserTab, edit twin: Game) {
 // and going against the rest. Returns the test's own copy of the game.
 pub fn call_every_clip(tab: BrowserTab, ledge: Int, senses: Int) -> Game {
   var twin = Game(ledge)
+  call_through(tab, edit twin, game.length, senses)
+  twin
+}
+
+// Plays on in the same way, to the verdict on the clip with this number.
+pub fn call_through(tab: BrowserTab, edit twin: Game, last: Int, senses: Int) {
   loop {
     best = favored(peek(twin).evidence()) else Direction.forward
     call_both(
@@ -73,14 +79,20 @@ pub fn call_every_clip(tab: BrowserTab, ledge: Int, senses: Int) -> Game {
       edit twin,
       if peek(twin).evidence().abs() >= senses { best } else { best.opposite() },
     )
-    if twin.is_over() { break }
+    if twin.card.answers.size == last { break }
     advance_both(tab, edit twin)
   }
-
-  twin
 }
 
-// The same, and then goes on to the results.
+// Presses Continue, which has to name this clip, and waits until the clip can be called.
+pub fn continue_at(tab: BrowserTab, clip: Int) {
+  tab.click("Continue at clip {clip}")
+  wait_for_replay()
+  wait_for_lead_in()
+  expect tab.is_visible("Clip {clip} of 20")
+}
+
+// Plays every clip, and then goes on to the results.
 pub fn finish_game(tab: BrowserTab, ledge: Int, senses: Int) -> Game {
   twin = call_every_clip(tab, ledge, senses)
   tab.click("See your results")

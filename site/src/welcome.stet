@@ -1,5 +1,6 @@
 // The first screen.
 import ./game
+import ./presses
 import ./session
 import ./standing { Standing }
 import ./waterfall { Waterfall }
@@ -17,8 +18,26 @@ pub view Welcome() {
         "You'll see short clips, each played forward or backward. Call them well and they get "
         "fainter, until you find how little change you need to sense time's direction."
       </p>
-      <button class="primary large" on.click={session.start()}>"Start"</button>
-      <p class="muted">"There are {game.length} clips, and it takes about three minutes."</p>
+      if session.records.unfinished is some(kept) {
+        <div class="row">
+          <button
+            class="primary large"
+            aria-busy={session.resume.running}
+            on.click={if presses.accept(event) { session.resume() }}
+          >
+            "Continue at clip {kept.next_clip()}"
+          </button>
+          <button class="large" on.click={if presses.accept(event) { session.start() }}>
+            "Start"
+          </button>
+        </div>
+        <p class="muted">"The first call of a new game gives up your unfinished one."</p>
+      } else {
+        <button class="primary large" on.click={if presses.accept(event) { session.start() }}>
+          "Start"
+        </button>
+        <p class="muted">"There are {game.length} clips, and it takes about three minutes."</p>
+      }
       <Standing/>
     </section>
   </main>
