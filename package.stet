@@ -9,5 +9,7 @@ limits site
   only site/src/paint may use site/src/film.Film.sprites, site/src/film.Film.sprites_in_view
   // Only the session knows which calls were really made.
   only site/src/session may use site/src/records.Records.begin, site/src/records.Records.go_on
+  // It erases the record only once the player has agreed, as app.stet claims.
+  only site/src/session may use site/src/records.Records.erase
 
 ui site/

@@ -238,9 +238,11 @@ button.large { min-height: 3rem; font-size: 1.05rem }
 .record { align-items: start }
 .record .finding { align-self: start; gap: 0.9rem }
 .comparison strong { color: var(--foreground); font-weight: 600 }
-.record .empty { align-self: stretch; display: grid; place-content: center; color: var(--muted-foreground); text-align: center }
+.record .panel { grid-template-columns: minmax(0, 1fr) }
+.record .erase { justify-self: end; color: var(--muted-foreground) }
+.record .empty { min-height: 10rem; display: grid; place-content: center; color: var(--muted-foreground); text-align: center }
 .record .listing { container: games / inline-size; padding: 0.5rem 0.75rem }
-.record .games { max-height: min(40rem, 80dvh); margin: 0 }
+.record .games { max-height: min(37.5rem, 80dvh); margin: 0 }
 .games table { width: 100%; min-width: 0; table-layout: fixed }
 .games th { white-space: normal }
 .games th:nth-child(1) { width: 16% }

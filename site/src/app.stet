@@ -1,4 +1,5 @@
 // Forward or Backward: a game about sensing the direction of time.
+import widgets/dialog
 import widgets/toasts
 import ./help { Help }
 import ./keys
@@ -8,6 +9,8 @@ import ./record_screen { RecordScreen }
 import ./results { Results }
 import ./session
 import ./welcome { Welcome }
+
+claim before session.erase_record() { dialog.confirm returned true }
 
 view Page() {
   <div

@@ -1,5 +1,6 @@
 // The player's record: their level, and the games that they've finished.
 import icons { Icon }
+import widgets/dialog
 import ./game_list { GameList }
 import ./level { Change, Progress }
 import ./presses
@@ -10,6 +11,21 @@ import ./wording { rough }
 
 pub view RecordScreen() {
   live listed = session.records.listed
+
+  action ask_to_erase() {
+    skip if running
+
+    detail = "This clears your list of games, your level, your best and your count, for good. "
+      + "An unfinished game is kept, and ledges that you've played stay practice."
+    if await dialog.confirm(
+      "Erase your record?",
+      detail: detail,
+      accept: "Erase",
+      is_destructive: true,
+    ) {
+      session.erase_record()
+    }
+  }
 
   <main class="results record">
     <section class="panel finding">
@@ -25,13 +41,28 @@ pub view RecordScreen() {
         <section class="card"><Trend listed={@listed} level={level.level_of(@listed)}/></section>
       }
     </section>
-    if @listed.is_empty() {
-      <section class="card empty">
-        <p>"Your record is empty. Finish a game on a new ledge, and it will be listed here."</p>
-      </section>
-    } else {
-      <section class="card listing"><GameList listed={@listed}/></section>
-    }
+    <div class="panel">
+      if @listed.is_empty() {
+        <section class="card empty">
+          <p>
+            if session.records.games == 0 {
+              "Your record is empty. "
+            } else {
+              "Your earlier games were played before there was a list. "
+            }
+            "Finish a game on a new ledge, and it will be listed here."
+          </p>
+        </section>
+      } else {
+        <section class="card listing"><GameList listed={@listed}/></section>
+      }
+      if session.records.games > 0 {
+        <button class="ghost erase" on.click={if presses.accept(event) { ask_to_erase() }}>
+          <Icon name={icons.trash_2}/>"Erase my record"
+        </button>
+      }
+    </div>
+    <dialog.ConfirmDialog/>
   </main>
 }
 

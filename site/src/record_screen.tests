@@ -4,7 +4,10 @@ import ./level { records_at }
 import ./records { Records, hundred_games }
 import ./session { says_practice }
 import ./standing { no_level, standing_in }
-import ./visit { finish_game, load_game, open_quick_tab, open_with, start_game, wait_for_replay }
+import ./visit {
+  continue_at, wait_for_lead_in, finish_game, load_game, open_quick_tab, open_with, start_game,
+  wait_for_replay,
+}
 
 with test_tabs
 
@@ -169,12 +172,93 @@ test "once ten games have found a threshold, the record says how the level has c
   set_time_limit(120s)
   (first, rest, games, level, comparison) = each(
     (20, 6, 9, "10 bits", ""),
-    (20, 6, 10, "5.9 bits", "You're keener. The five games before gave 22 bits, between 17 and 29."),
-    (6, 20, 10, "22 bits", "You're duller. The five games before gave 5.9 bits, between 4.7 and 7.4."),
-    (6, 6, 10, "5.9 bits", "There's no clear change. The five games before gave 5.9 bits, between 4.7 and 7.4."),
+    (
+      20,
+      6,
+      10,
+      "5.9 bits",
+      "You're keener. The five games before gave 22 bits, between 17 and 29.",
+    ),
+    (
+      6,
+      20,
+      10,
+      "22 bits",
+      "You're duller. The five games before gave 5.9 bits, between 4.7 and 7.4.",
+    ),
+    (
+      6,
+      6,
+      10,
+      "5.9 bits",
+      "There's no clear change. The five games before gave 5.9 bits, between 4.7 and 7.4.",
+    ),
   )
   tab = open_with(records_at(List.filled_by(games, i => if i < 5 { first } else { rest })))
   tab.click("Your record")
   expect standing_in(tab)[0] == level
   expect tab.texts(css(".comparison")).join("") == comparison
+}
+
+test "an old record is added to, and erasing it asks first and keeps the ledges" {
+  set_time_limit(300s)
+  tab = open_quick_tab()
+  tab.store(:local, "records", `{"games":3,"best":4.0,"ledges":[11]}`)
+  tab.visit("/")
+  expect standing_in(tab) == [no_level, "Your best, after 3 games, is 4.0 bits."]
+  tab.click("Your record")
+  expect rows_in(tab).is_empty() and tab.is_visible("Erase my record")
+  load_game(tab, 11)
+  expect says_practice(tab)
+
+  load_game(tab, 12)
+  _ = finish_game(tab, 12, 12)
+  tab.click("Your record")
+  saved = tab.stored(:local, "records")
+  for by_key in [false, true] {
+    wait(1s)
+    tab.click("Erase my record")
+    if by_key { tab.press("escape") } else { tab.click("Cancel") }
+
+    expect tab.stored(:local, "records") == saved
+    expect rows_in(tab) == ["4 {today} 15 20 13 bits"]
+    expect standing_in(tab) == [
+      "13 bits",
+      "Probably between 8.0 and 38, from 1 game.",
+      "Your best, after 4 games, is 4.0 bits.",
+    ]
+  }
+
+  wait(1s)
+  tab.click("Erase my record")
+  tab.click("Erase")
+  expect tab.has_text(css("main"), "Your record is empty.") and standing_in(tab) == [no_level]
+  expect tab.stored_keys(:local)
+    .all(key => not (tab.stored(:local, key) else "").contains("evidence"))
+  for ledge in [11, 12] {
+    load_game(tab, ledge)
+    expect says_practice(tab)
+  }
+
+  load_game(tab, 13)
+  _ = finish_game(tab, 13, 1000)
+  tab.click("Your record")
+  expect rows_in(tab) == ["1 {today} 0 20 None"]
+}
+
+test "a game that's being played in another tab outlasts erasing, and can still be continued" {
+  tab = open_with(records_at([6]))
+  other = start_game(12)
+  other.click("Forward")
+  for step in ["Your record", "Erase my record", "Erase", "Back"] {
+    wait(1s)
+    tab.click(step)
+  }
+
+  other.click("Next clip")
+  wait_for_lead_in()
+  other.click("Forward")
+  expect standing_in(tab) == [no_level]
+  continue_at(tab, 3)
+  expect not says_practice(tab)
 }

@@ -71,6 +71,8 @@ pub fn Records.go_on(edit self, seen: Sitting, answer: Answer, day: Date) -> Boo
   true
 }
 
+pub fn Records.erase(edit self) { (@games, @best, @listed) = (0, none, []) }
+
 pub type Stop = gone_on | given_up
 
 // Why a tab that has seen a game as far as this can make no more calls, if it can't.

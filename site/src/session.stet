@@ -140,6 +140,11 @@ fn replayed(ledge: Int, answers: [Answer]) -> Game {
   game
 }
 
+pub fn erase_record() {
+  reopen.stop()
+  @saved.change(it => it.erase())
+}
+
 pub fn close_record() {
   reopen.stop()
   @shows_record = false
