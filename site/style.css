@@ -118,6 +118,8 @@ button.large { min-height: 3rem; font-size: 1.05rem }
 .giving-up svg { flex: none }
 .giving-up button { font: inherit; text-decoration: underline }
 
+.unsaved { margin-block: -0.4rem; color: #ff8a80; font-size: 0.8rem }
+
 /* The question and the verdict take the same room, so that nothing below them jumps. */
 .turn { display: flex; flex-direction: column; gap: 0.9rem; min-height: 20.5rem }
 .turn > :last-child { margin-top: auto }

@@ -24,6 +24,9 @@ view Page() {
       </h1>
       <Help/>
     </header>
+    if session.cannot_save {
+      <p class="unsaved" role="alert">"This browser can't save. Nothing new will be kept."</p>
+    }
     if session.reopened is some(old_game) {
       <Results finished={old_game.game} listed={old_game.listed}/>
     } else {

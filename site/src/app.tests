@@ -55,3 +55,18 @@ test "the mark of practice and the warning of giving up are on the screen too, w
     expect box.y >= 0.0 and box.y + box.height <= F64(height)
   }
 }
+
+test "the notice that nothing can be saved is on the screen too, and pushes neither call off it" {
+  (width, height) = each((360, 640), (844, 390), (1280, 600))
+  tab = start_game(7)
+  tab.click("Forward")
+  tab.resize(width, height)
+  load_game(tab, 7)
+  tab.set_storage_full(true)
+  tab.press("right")
+  tab.press("n")
+  for target in [css(".unsaved"), css(".practice"), css("canvas"), "Backward", "Forward"] {
+    box = tab.bounding_box(target)
+    expect box.y >= 0.0 and box.y + box.height <= F64(height)
+  }
+}

@@ -99,6 +99,10 @@ view Stopped(why: Stop) {
       <h2>"This game was given up."</h2>
       <p>"A new game was begun in another tab, and only one is kept."</p>
     }
+    :call_lost => {
+      <h2>"This game can't go on here."</h2>
+      <p>"A call was made in another tab, and the browser couldn't save it."</p>
+    }
   }
   <button class="primary large" on.click={if presses.accept(event) { session.leave() }}>
     "Go to the first screen"

@@ -73,11 +73,13 @@ pub fn Records.go_on(edit self, seen: Sitting, answer: Answer, day: Date) -> Boo
 
 pub fn Records.erase(edit self) { (@games, @best, @listed) = (0, none, []) }
 
-pub type Stop = gone_on | given_up
+pub type Stop = gone_on | given_up | call_lost
 
 // Why a tab that has seen a game as far as this can make no more calls, if it can't.
-pub fn Records.stop_for(self, seen: Sitting) -> Stop? {
-  if @unfinished == seen { none } else if @given_up.has(seen.serial) { :given_up } else { :gone_on }
+// `has_every_call` is false if a call was made that these records never got.
+pub fn Records.stop_for(self, seen: Sitting, has_every_call: Bool) -> Stop? {
+  if @unfinished == seen { return if has_every_call { none } else { :call_lost } }
+  if @given_up.has(seen.serial) { :given_up } else { :gone_on }
 }
 
 fn Records.add(edit self, ledge: Int, answers: [Answer], day: Date, is_practice: Bool) {

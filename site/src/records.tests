@@ -100,7 +100,7 @@ fn call_in_both(
       none
     }
 
-    expect records.stop_for(seen) == expected
+    expect records.stop_for(seen, true) == expected
     expect records.go_on(seen, answer, new_year) == (expected is none)
     if expected is not none { return }
     tab.seen = seen.after(answer)

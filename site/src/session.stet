@@ -19,8 +19,20 @@ pub var shows_record = false
 pub data Reopened { listed: Listed, game: Game }
 pub var reopened: Reopened? = none
 
-live saved = storage.slot("records", Records())
+live saved = storage.slot("records", Records(), shows_notice: false)
 pub live records = @saved.value
+
+// If a call can't be saved, the saved game mustn't go on, or that clip would be called again. Even
+// a full browser can remove a key, so this one is there only while the saved game has every call.
+const seal_key = "records-seal"
+live seal = storage.slot(seal_key, false)
+
+// A tab that couldn't save its last call still has that in its own copy of the records.
+var has_unsaved_call = false
+live has_every_call = @seal.value or @has_unsaved_call
+
+pub live cannot_save = @saved.has_failed or @has_unsaved_call
+pub live unfinished = if @has_every_call { @records.unfinished } else { none }
 
 // The current game, as this tab last saved it. This is none until its first call.
 var sitting: Sitting? = none
@@ -30,11 +42,11 @@ pub live is_practice = @current is some(game)
   and (@sitting?.is_practice else @records.ledges.has(game.ledge))
 
 // Whether a call in this game would give up another.
-pub live would_give_up = @sitting is none and @records.unfinished is not none
+pub live would_give_up = @sitting is none and @unfinished is not none
 
 // Why this tab's game can't go on here, if it can't.
 pub live stop: Stop? = match (@current, @sitting) {
-  (some(game), some(seen)) if not game.is_over() => @records.stop_for(seen)
+  (some(game), some(seen)) if not game.is_over() => @records.stop_for(seen, @has_every_call)
   else => none
 }
 
@@ -54,8 +66,8 @@ pub fn start() {
 pub action resume() {
   skip if running
 
-  @saved.read_again()
-  kept = @records.unfinished else return
+  catch_up()
+  kept = @unfinished else return
   var game = await replayed(kept.ledge, kept.answers)
   game.advance()
   play(game, kept)
@@ -68,29 +80,41 @@ fn play(game: Game, so_far: Sitting?) {
   scroll_to_top()
 }
 
-// The verdict is shown only once the records have taken the call.
+// A tab that was asleep may not have heard what the others did.
+fn catch_up() {
+  @saved.read_again()
+  @seal.read_again()
+}
+
+// The verdict is shown only once the records have taken the call, and no game is given up before
+// the warning has been shown.
 pub fn call(direction: Direction) {
-  if not @can_call { return }
-  var called = copy @current else return
+  was_warned = @would_give_up
+  catch_up()
+  if not @can_call or (@would_give_up and not was_warned) { return }
+
+  var called = @current else return
   called.call(direction)
   answer = called.answer else panic("a call gives an answer")
   @sitting = keep(called.ledge, answer) else return
   @current = called
+  update_seal()
   projector.play_from_start()
 }
 
 // Returns the game with this answer in it, or none if the call was refused.
 fn keep(ledge: Int, answer: Answer) -> Sitting? {
-  seen = @sitting else return begin(ledge, answer)
+  seen = @sitting else return @saved.change(it => it.begin(ledge, answer))
   today = locale.local_date(Clock.now()) else panic("the browser knows its own time zone")
   if @saved.change(it => it.go_on(seen, answer, today)) { seen.after(answer) } else { none }
 }
 
-// A tab that was asleep may not have heard of the game that it would give up. Then this call only
-// brings up the warning.
-fn begin(ledge: Int, first: Answer) -> Sitting? {
-  was_warned = @would_give_up
-  @saved.change(it => if was_warned or it.unfinished is none { it.begin(ledge, first) } else { none })
+// Only the first call that's lost breaks the seal. By the next, it may be on another tab's game.
+fn update_seal() {
+  is_saved = not @saved.has_failed and Storage.set(:local, seal_key, "true")
+  if not is_saved and not @has_unsaved_call { _ = Storage.set(:local, seal_key, none) }
+  @has_unsaved_call = not is_saved
+  @seal.read_again()
 }
 
 // Goes back to the first screen.

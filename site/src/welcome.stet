@@ -18,7 +18,7 @@ pub view Welcome() {
         "You'll see short clips, each played forward or backward. Call them well and they get "
         "fainter, until you find how little change you need to sense time's direction."
       </p>
-      if session.records.unfinished is some(kept) {
+      if session.unfinished is some(kept) {
         <div class="row">
           <button
             class="primary large"

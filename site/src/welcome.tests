@@ -7,8 +7,8 @@ import ./record_screen { rows_in, today }
 import ./records { Records, new_year }
 import ./session { says_practice }
 import ./visit {
-  call_both, call_through, continue_at, finish_game, load_game, open_quick_tab, open_with,
-  start_game, wait_for_lead_in, wait_for_replay,
+  advance_both, call_both, call_through, continue_at, finish_game, load_game, open_quick_tab,
+  open_with, start_game, wait_for_lead_in, wait_for_replay,
 }
 
 with test_tabs
@@ -174,6 +174,7 @@ fn change_unheard(tab: BrowserTab, change: fn(edit Records)) {
   var records = json.decode<Records>(tab.stored(:local, "records") else "\{}")
   change(edit records)
   tab.store(:local, "records", json.encode(records), is_heard: false)
+  tab.store(:local, "records-seal", "true", is_heard: false)
 }
 
 fn call_second_clip(edit records: Records) {
@@ -212,4 +213,72 @@ test "a tab that hasn't heard of an unfinished game warns before it gives that u
   expect is_warned(tab) and tab.count(css(".dot")) == 0
   tab.press("right")
   expect tab.count(css(".dot")) == 1
+}
+
+const cannot_save = "This browser can't save. Nothing new will be kept."
+
+test "a browser that can't save says so, and a whole game can still be played" {
+  set_time_limit(180s)
+  tab = open_with(records_at([6]))
+  load_game(tab, 12)
+  var twin = Game(12)
+  if each(false, true) {
+    call_through(tab, edit twin, 3, 12)
+    advance_both(tab, edit twin)
+  }
+
+  expect not tab.is_visible(cannot_save)
+  tab.set_storage_full(true)
+  call_through(tab, edit twin, 4, 12)
+  expect tab.is_visible(cannot_save)
+  advance_both(tab, edit twin)
+  call_through(tab, edit twin, 20, 12)
+  tab.click("See your results")
+  expect tab.has_text(css("h2"), "13 bits") and tab.is_visible(cannot_save)
+
+  tab.reload()
+  expect not offers_continue(tab)
+  expect tab.texts(css(".best")) == ["Your best, after 1 game, is 5.9 bits."]
+}
+
+test "a clip whose call couldn't be saved isn't called again, and saving later keeps the game" {
+  set_time_limit(120s)
+  tab = start_game(11)
+  tab.click("Backward")
+  tab.click("Next clip")
+  other = open_quick_tab()
+  other.visit("/")
+  continue_at(other, 2)
+
+  tab.set_storage_full(true)
+  tab.click("Forward")
+  expect tab.count(css(".verdict")) == 1
+  expect is_stopped(other, "This game can't go on here.")
+  other.reload()
+  expect not offers_continue(other)
+
+  tab.set_storage_full(false)
+  tab.click("Next clip")
+  wait_for_lead_in()
+  tab.click("Forward")
+  expect not tab.is_visible(cannot_save)
+  continue_at(other, 4)
+  expect other.texts(css(".scores dd"))[0] == "2 of 3"
+}
+
+test "a tab that can't save plays on without harming a game that another has saved since" {
+  set_time_limit(120s)
+  tab = start_game(11)
+  tab.set_storage_full(true)
+  tab.click("Backward")
+  tab.set_storage_full(false)
+  other = start_game(12)
+  other.click("Forward")
+
+  tab.click("Next clip")
+  wait_for_lead_in()
+  tab.click("Forward")
+  expect tab.count(css(".dot")) == 2 and tab.is_visible(cannot_save)
+  other.reload()
+  continue_at(other, 2)
 }
