@@ -46,10 +46,10 @@ view Explanation() {
     "and those clips never count. The water is frozen in every clip, so only the grains can tell you."
   </p>
   <p>
-    "Your "<strong>"threshold"</strong>" is the evidence at which you're right three times in four, "
-    "so lower is keener. One game places it only roughly. Your "<strong>"level"</strong>" is worked "
-    "out the same way, but from all the calls of your latest five games that found a threshold, or "
-    "as many as you have. Practice games and clips with no evidence never change it."
+    "Your "<strong>"threshold"</strong>" is the evidence at which you're right three times in "
+    "four, so lower is keener. One game places it only roughly. Your "<strong>"level"</strong>" is "
+    "worked out the same way, but from all the calls of your latest five games that found a "
+    "threshold, or as many as you have. Practice and clips with no evidence never change it."
   </p>
 }
 

@@ -17,6 +17,15 @@ fn with_thresholds(listed: [Listed]) -> List<Listed> {
 pub fn level_of(listed: [Listed]) -> Level? { pool_latest(with_thresholds(listed)) }
 
 fn pool_latest(games: [Listed]) -> Level? {
+  // It's estimated as one game is, from the last five games' calls without those on blanks.
+  claim before threshold.estimate(card) {
+    card.answers
+      == games[max(games.size - 5, 0)..].flat_map(it => it.answers).filter(it => it.evidence != 0)
+  }
+
+  claim last threshold.estimate returned found and identical(result?.estimate, found)
+  claim if result is some(level) { level.games == min(games.size, 5) }
+
   latest = games[max(games.size - pooled_games, 0)..]
   estimate = try threshold.estimate(card_of(latest.flat_map(game => game.answers)))
   Level { estimate, games: latest.size }
@@ -29,16 +38,31 @@ pub data Progress { change: Change, earlier: Level? }
 
 // This is none until ten games have found a threshold.
 pub fn progress_of(listed: [Listed]) -> Progress? {
+  claim if with_thresholds(listed) returns games { (result is none) == (games.size < 10) }
+
   games = with_thresholds(listed)
   if games.size < 2 * pooled_games { return none }
   earlier = pool_latest(games[..games.size - pooled_games])
-  change: Change = match (pool_latest(games), earlier) {
-    (some(now), some(before)) if is_clearly_below(now.estimate, before.estimate) => :keener
-    (some(now), some(before)) if is_clearly_below(before.estimate, now.estimate) => :duller
-    else => :unclear
+  Progress { change: change_between(earlier, pool_latest(games)), earlier }
+}
+
+fn change_between(earlier: Level?, later: Level?) -> Change {
+  // No change is reported unless one range ends before the other begins.
+  claim if result != :unclear {
+    earlier is some(was)
+      and later is some(now)
+      and if result == :keener {
+        now.estimate.dullest.threshold() < was.estimate.keenest.threshold()
+      } else {
+        was.estimate.dullest.threshold() < now.estimate.keenest.threshold()
+      }
   }
 
-  Progress { change, earlier }
+  match (earlier, later) {
+    (some(was), some(now)) if is_clearly_below(now.estimate, was.estimate) => :keener
+    (some(was), some(now)) if is_clearly_below(was.estimate, now.estimate) => :duller
+    else => :unclear
+  }
 }
 
 // Two ranges whose ends are shown as the same figure count as touching.

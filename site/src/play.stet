@@ -76,7 +76,9 @@ view Question(number: Int) {
       <Icon name={icons.triangle_alert}/>
       <span>
         "Calling this clip gives up your unfinished game for good. "
-        <button class="link" on.click={if presses.accept(event) { session.leave() }}>"Go back"</button>
+        <button class="link" on.click={if presses.accept(event) { session.leave() }}>
+          "Go back"
+        </button>
       </span>
     </p>
   }

@@ -40,13 +40,42 @@ pub type Records {
   // Their serials, so that a tab that still shows one can say what became of it.
   given_up: List<Size> = [],
 }
+  claim if @unfinished is some(kept) { kept.serial <= @last_serial }
+  // Whatever is done to the records, a call that's closed never opens again.
+  claim every method {
+    every serial: Size {
+      every place: Size {
+        if (old self).is_closed(serial, place) { @is_closed(serial, place) }
+      }
+    }
+  }
 
 pub Records is Json
 
 pub fn Records.new() -> Records { Records {} }
 
+// Whether it's too late for a game's call at this place, where the first is at 0. It is if the call
+// has been made, or the game has been finished or given up.
+spec fn Records.is_closed(self, serial: Size, place: Size) -> Bool {
+  match @unfinished {
+    some(kept) if kept.serial == serial => place < kept.answers.size
+    else => serial <= @last_serial
+  }
+}
+
 // Takes a game's first call, which gives up any other game.
 pub fn Records.begin(edit self, ledge: Int, first: Answer) -> Sitting {
+  claim @unfinished == result and result.ledge == ledge and result.answers == [first]
+  claim result.is_practice == old @ledges.has(ledge) and @ledges.has(ledge)
+  claim not (old self).is_closed(result.serial, 0) and @is_closed(result.serial, 0)
+
+  // The other game takes no more calls, and isn't recorded.
+  claim if old @unfinished is some(other) {
+    every place: Size { @is_closed(other.serial, place) }
+  }
+
+  claim identical((@games, @best, @listed), (old @games, old @best, old @listed))
+
   if @unfinished is some(other) { @given_up.push(other.serial) }
   if @given_up.size > most_given_up { @given_up.remove(0) }
   is_practice = @note_ledge(ledge)
@@ -59,6 +88,38 @@ pub fn Records.begin(edit self, ledge: Int, first: Answer) -> Sitting {
 // Takes a later call, from a tab that has seen the game as far as `seen`. It's refused, and this
 // returns false, unless that's just where the unfinished game stands.
 pub fn Records.go_on(edit self, seen: Sitting, answer: Answer, day: Date) -> Bool {
+  spec answers = seen.answers + [answer]
+  spec is_last = answers.count(it => it.evidence != 0) >= 20
+  claim result == (old @unfinished == seen)
+  claim if not result { identical(self, old self) }
+  claim @ledges == old @ledges
+
+  // A call is taken only while it's open, and that closes it. A game's last closes all of them.
+  claim if result {
+    not (old self).is_closed(seen.serial, seen.answers.size)
+      and @is_closed(seen.serial, seen.answers.size)
+  }
+
+  claim if result and is_last {
+    @unfinished is none and every place: Size { @is_closed(seen.serial, place) }
+  }
+
+  claim if result and not is_last {
+    @unfinished is some(kept)
+      and (kept.serial, kept.ledge, kept.is_practice) == (seen.serial, seen.ledge, seen.is_practice)
+      and kept.answers == answers
+  }
+
+  // Only the last call of a game that isn't practice changes the record, by adding that game.
+  claim if result and is_last and not seen.is_practice {
+    @games == old @games + 1
+      and @listed.last() is some(row)
+      and (row.number, row.day, row.ledge) == (@games, day, seen.ledge)
+      and row.answers == answers
+  } else {
+    identical((@games, @best, @listed), (old @games, old @best, old @listed))
+  }
+
   if @unfinished != seen { return false }
   now = seen.after(answer)
   if now.next_clip() <= game.length {
@@ -71,20 +132,34 @@ pub fn Records.go_on(edit self, seen: Sitting, answer: Answer, day: Date) -> Boo
   true
 }
 
-pub fn Records.erase(edit self) { (@games, @best, @listed) = (0, none, []) }
+pub fn Records.erase(edit self) {
+  claim @games == 0 and @best is none and @listed.is_empty()
+  claim identical((@ledges, @unfinished), (old @ledges, old @unfinished))
+
+  (@games, @best, @listed) = (0, none, [])
+}
 
 pub type Stop = gone_on | given_up | call_lost
 
 // Why a tab that has seen a game as far as this can make no more calls, if it can't.
 // `has_every_call` is false if a call was made that these records never got.
 pub fn Records.stop_for(self, seen: Sitting, has_every_call: Bool) -> Stop? {
-  if @unfinished == seen { return if has_every_call { none } else { :call_lost } }
+  if @unfinished == seen {
+    return if has_every_call { none } else { :call_lost }
+  }
+
   if @given_up.has(seen.serial) { :given_up } else { :gone_on }
 }
 
 fn Records.add(edit self, ledge: Int, answers: [Answer], day: Date, is_practice: Bool) {
   claim if is_practice { identical(self, old self) } else { @games == old @games + 1 }
   claim @ledges == old @ledges
+
+  // The games that were listed stay so, except that the oldest goes once there are 100.
+  claim if not is_practice {
+    @listed[..@listed.size - 1]
+      == if old @listed.size < 100 { old @listed } else { (old @listed)[1..] }
+  }
 
   if is_practice { return }
   @games += 1

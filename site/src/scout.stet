@@ -41,6 +41,8 @@ pub fn find_take(bed: Bed, wanted: Size, edit rng: Rng) -> Take {
   target = if is_fluke(wanted, edit rng) { -wanted } else { wanted }
   var best = run_trial(bed, water, wanted, edit rng)
   for _ in 1..most_trials {
+    invariant any run_for returned tried { identical(tried, best) }
+
     if best.distance_from(target) <= wanted / 10 { break }
     trial = run_trial(bed, water, wanted, edit rng)
     if trial.distance_from(target) < best.distance_from(target) { best = trial }

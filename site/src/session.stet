@@ -38,8 +38,8 @@ pub live unfinished = if @has_every_call { @records.unfinished } else { none }
 var sitting: Sitting? = none
 
 // Until the first call, another tab can still make this game practice.
-pub live is_practice = @current is some(game)
-  and (@sitting?.is_practice else @records.ledges.has(game.ledge))
+pub live is_practice =
+  @current is some(game) and (@sitting?.is_practice else @records.ledges.has(game.ledge))
 
 // Whether a call in this game would give up another.
 pub live would_give_up = @sitting is none and @unfinished is not none
@@ -50,10 +50,8 @@ pub live stop: Stop? = match (@current, @sitting) {
   else => none
 }
 
-pub live can_call = @current is some(game)
-  and game.answer is none
-  and @stop is none
-  and not projector.is_leading_in
+pub live can_call =
+  @current is some(game) and game.answer is none and @stop is none and not projector.is_leading_in
 
 // A link can name the ledge for the first game, so that two people can play the same one.
 pub fn start() {
