@@ -149,13 +149,13 @@ test "Challenge a friend gives the result that's shown, and says if that game wa
   expect tab.has_text(css("h2"), "1.7 bits") and says_practice(tab)
 }
 
-test "Play again starts a new game from a listed game's results" {
-  tab = open_with(records_at([6]))
+test "Play again on a listed game's results starts on a new ledge, whatever the link names" {
+  tab = open_with(records_at([6]), address: "/?ledge=11")
   tab.click("Your record")
   tab.click("Open game 1")
   wait_for_replay()
   tab.click("Play again")
-  expect tab.is_visible("Clip 1 of 20")
+  expect tab.is_visible("Clip 1 of 20") and not says_practice(tab)
 }
 
 test "a row shows that it's opening, and doesn't open once the record has been left" {

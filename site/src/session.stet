@@ -56,7 +56,8 @@ pub live can_call =
 // A link can name the ledge for the first game, so that two people can play the same one.
 pub fn start() {
   resume.stop()
-  linked = if @current is none { router.query("ledge")?.to_int() } else { none }
+  is_first = @current is none and @reopened is none
+  linked = if is_first { router.query("ledge")?.to_int() } else { none }
   play(Game(linked else Random.below(1_000_000)), none)
 }
 
@@ -165,6 +166,9 @@ fn replayed(ledge: Int, answers: [Answer]) -> Game {
 pub fn erase_record() {
   reopen.stop()
   @saved.change(it => it.erase())
+
+  // Erasing makes room, so this may have saved a call that couldn't be saved before.
+  if @has_unsaved_call { update_seal() }
 }
 
 pub fn close_record() {

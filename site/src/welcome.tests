@@ -282,3 +282,22 @@ test "a tab that can't save plays on without harming a game that another has sav
   other.reload()
   continue_at(other, 2)
 }
+
+test "once erasing has made room, the page stops saying that it can't save" {
+  set_time_limit(180s)
+  tab = open_with(records_at([6]))
+  load_game(tab, 12)
+  tab.set_storage_full(true)
+  var twin = Game(12)
+  call_through(tab, edit twin, 20, 12)
+  tab.set_storage_full(false)
+  for step in ["See your results", "Your record", "Erase my record", "Erase"] {
+    expect tab.is_visible(cannot_save)
+    wait(1s)
+    tab.click(step)
+  }
+
+  expect not tab.is_visible(cannot_save)
+  load_game(tab, 12)
+  expect says_practice(tab)
+}
