@@ -242,7 +242,7 @@ button.large { min-height: 3rem; font-size: 1.05rem }
 .comparison strong { color: var(--foreground); font-weight: 600 }
 .record .panel { grid-template-columns: minmax(0, 1fr) }
 .record .erase { justify-self: end; color: var(--muted-foreground) }
-.record .empty { min-height: 10rem; display: grid; place-content: center; color: var(--muted-foreground); text-align: center }
+.record .empty { display: grid; place-content: center; min-height: 8.6rem; color: var(--muted-foreground); text-align: center }
 .record .listing { container: games / inline-size; padding: 0.5rem 0.75rem }
 .record .games { max-height: min(37.5rem, 80dvh); margin: 0 }
 .games table { width: 100%; min-width: 0; table-layout: fixed }
@@ -276,6 +276,7 @@ button.large { min-height: 3rem; font-size: 1.05rem }
 dialog.rewatch { width: min(100vw - 1rem, (100dvh - 16rem) * 1.6 + 2rem, 60rem); min-width: 20rem; max-width: none; padding: 1rem }
 dialog header { display: flex; align-items: center; justify-content: space-between; margin-bottom: 0.75rem }
 dialog h2 { font-size: 1.5rem }
+dialog.confirm h2 { margin-bottom: 0.6rem }
 
 /* How it works. */
 dialog.help { width: min(100vw - 1rem, 40rem); max-width: none }
