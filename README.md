@@ -21,6 +21,14 @@ It's written in Stet, whose pages are experimental. It has been tried only in Ch
     stet test --thorough --scripts    # runs the tests, which need Node 22.15 and Chromium
     stet release                      # writes the site to site/dist
 
+## Questions for the owner
+
+- **Should a game that lost a call be continued?** If the browser fills up partway through a game, you
+  can play it to the end in that tab. But it can't be continued after a reload or in another tab,
+  until a later save succeeds, since that would call clips twice. Its ledge stays practice.
+- **Do ranges touch if they're only shown as touching?** Here they do, so one that ends at 1.68 and one
+  that starts at 1.72 are no clear change. That can happen only below about 2 bits.
+
 ## Your record
 
 - **The record** lists your latest 100 finished games, newest first and without practice, and charts
@@ -35,6 +43,13 @@ It's written in Stet, whose pages are experimental. It has been tried only in Ch
 - **A call is final.** A tab whose game has gone on elsewhere, or been given up, takes no more calls.
 - **Erase my record** asks first. It keeps the remembered ledges and any unfinished game.
 - **If the browser can't save,** the page says so, and you can still play a whole game.
+
+A game is dated by your own calendar when you make its last call. Only its answers are saved, so
+Continue and opening a row find its clips again, which takes up to a few seconds. A full record is about
+120 KB. The version of the page from before the record would drop the list and the unfinished game.
+
+A browser has no lock on its storage, so two tabs that call within a few milliseconds of each other
+could both be heard. One that's killed, and not closed, may lose its last minute of saves.
 
 ## What the owner has settled
 
@@ -89,9 +104,15 @@ The brief left these open:
 | Until you call a clip, only its picture tells you about it. | The game gives the page the current clip once it's been called, and not before. Until then the page gets its film, and a view that reads the clip, calls it in a copy of the game, or asks the film where its grains are doesn't compile. | That the page's elements, text and attributes are the same for forward and backward clips, blanks and flukes. That covers the usual attributes, and any that the code or the style sheet names. |
 | A clip is called only by a press made once it has begun. | Nothing. | That an arrow, the mouse or a finger that went down earlier doesn't call it, and that a fresh press does. |
 | A double tap or double click on a call leaves its verdict showing, and one on See your results leaves those. | Nothing. | That it does, for calls at six sizes of window. The second press is dropped if it's within half a second and 100 pixels of the first. Keys always go on at once. |
-| Practice never changes your best or your count of games. | Adding a game that's marked as practice leaves the records exactly as they were, and any other adds one game. Noting a ledge changes neither figure, says whether it had been noted before, and forgets another only if 200 remain. | That a game's first call notes its ledge, that the right games are marked, across reloads and tabs, that the page says so, and that it's the oldest ledge that's forgotten. |
+| Practice never changes your list, your level, your best or your count. | A game is marked as practice just if its ledge had been noted before its first call, which notes it, and its later calls keep that mark. No call in such a game changes the list, the best or the count. Noting a ledge forgets another only if 200 remain. | That the page goes by that mark and says so, across reloads and tabs, that its level comes from that list, and that it's the oldest ledge that's forgotten. |
+| No clip of a game is called twice, and no game is recorded twice. | The records take a call just if its tab has seen the unfinished game exactly as it stands, and a refused call changes nothing. Once a call has been taken, or its game finished or given up, nothing that's done to the records lets it be taken again. Only a game's twentieth call with evidence records it, and that leaves nothing to continue. A game that's given up isn't recorded. | That the page saves each call before it shows the verdict, even in a tab that missed the others' news. That it warns before giving up, that a stopped tab gives the right reason, and that a game that lost a call can't be continued. |
+| The record lists your latest 100 games. | A recorded game is added last, with the next number and just its own answers. The others stay, except that the oldest goes once there are 100. | That the page shows them newest first, with the right dates, figures and chart, that the best is the lowest threshold, and that looking changes nothing. |
+| Your level is from five games' calls, and never from blanks. | Of the games that it's given, it takes the last five, or all if there are fewer, and is one game's estimate of just their calls on clips with evidence. | That it's given the listed games that found a threshold, and the figures themselves. |
+| You're keener or duller only if the ranges are apart. | A change is reported only if one of the two ranges ends below the start of the other, and in the right direction. | That it's reported when they are, which games are compared, and that it waits for ten with a threshold. |
+| Erasing asks first. | The page erases only after a yes. That clears the list, the best and the count, and leaves the ledges and the unfinished game as they were. | That the page then shows none of them, and numbers the next game 1. |
+| A continued or reopened game is the one that you played. | Each call that's taken adds just its own answer to those that are kept. | That replaying those answers gives the same clips, scores and threshold. |
 | The same ledge and calls always give the same clips, scores and threshold. | Nothing. | That three whole games match their recorded hops, scores and thresholds. |
-| A small screen hides nothing of a review's picture or the list of clips. | Nothing. | That no element overlaps the picture, and that the list's headings and all of its columns are in view, in windows from 320 pixels wide. |
+| A small screen hides nothing of a review's picture, the list of clips or the record. | Nothing. | That no element overlaps the picture, and that the record's chart and each list's headings and columns are in view, in windows from 320 pixels wide. |
 
 Most of the proofs are about calls that return, and none says what's drawn. That a hop is allowed is
 checked at run time where a trial is replayed or the waterfall is wound back. A take's evidence and
@@ -121,11 +142,11 @@ It's all in site/src, with each file's tests beside it.
 |-|-|
 | The grains and their chances | bed, water, falls |
 | Clips and their evidence | take, scout, clip, ledger |
-| The game | game, scorecard, threshold, records, wording |
+| The game | game, scorecard, threshold, records, level, wording |
 | Frames and the camera | motion, film, camera, reel |
 | Painting | paint, paint_land, paint_water, paint_marks |
 | The page's state | session, projector, keys, presses |
-| Views | app, welcome, waterfall, play, screen, review, verdict, trail, results, curves, history, share, help |
+| Views | app, welcome, waterfall, play, screen, review, verdict, trail, results, curves, history, share, help, standing, record_screen, game_list, trend |
 
 The page uses Stet's look, icons, dialog, shortcuts, toasts and data table. Stet has no part for
 charts, so those are SVG. It leaves out widgets/tooltips, since nothing needs a tip but a chart's
