@@ -21,13 +21,15 @@ It's written in Stet, whose pages are experimental. It has been tried only in Ch
     stet test --thorough --scripts    # runs the tests, which need Node 22.15 and Chromium
     stet release                      # writes the site to site/dist
 
-## Questions for the owner
+## Streaks
 
-- **Should a game that lost a call be continued?** If the browser fills up partway through a game, you
-  can play it to the end in that tab. But it can't be continued after a reload or in another tab,
-  until a later save succeeds, since that would call clips twice. Its ledge stays practice.
-- **Do ranges touch if they're only shown as touching?** Here they do, so one that ends at 1.68 and one
-  that starts at 1.72 are no clear change. That can happen only below about 2 bits.
+In every clip, a grain that's in the air has a soft streak in its own color, which follows its path
+and fades with distance from it. A grain at rest has none, and nor does the first screen's waterfall.
+
+- **It reaches as far ahead of the grain as behind,** a tenth of a second each way. A tail alone would
+  either make a reversed clip's frames differ from the forward one's, or give its direction away.
+- **It's part of the frame,** so it stays when you pause or scrub.
+- **It's painted under every grain,** and under a review's arrows and figures.
 
 ## Your record
 
@@ -54,6 +56,11 @@ could both be heard. One that's killed, and not closed, may lose its last minute
 ## What the owner has settled
 
 - **Only one game is kept,** so two games at once can't both go on.
+- **A game that lost a call can't be continued until a later save succeeds,** since that would call clips
+  twice. If the browser fills up partway through a game, you can still play it to the end in that tab,
+  but not after a reload or in another tab. Its ledge stays practice.
+- **Ranges that are shown as touching do touch.** One that ends at 1.68 and one that starts at 1.72 are
+  no clear change. That can happen only below about 2 bits.
 - **A replayed ledge is practice.** A best that was saved before that rule is kept.
 - **A lucky guesser may get a threshold.** About one game of pure guesses in nine is given one,
   typically near 75 bits.
