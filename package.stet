@@ -7,6 +7,7 @@ limits site
   only site/src/session may use site/src/game.Game.call
   // A view could learn it from where the grains are, too, so only the painter may ask.
   only site/src/paint may use site/src/film.Film.sprites, site/src/film.Film.sprites_in_view
+  only site/src/paint may use site/src/film.Film.streaks
   // Only the session knows which calls were really made.
   only site/src/session may use site/src/records.Records.begin, site/src/records.Records.go_on
   // It erases the record only once the player has agreed, as app.stet claims.

@@ -10,17 +10,26 @@ pub const frames_per_second = 60.0
 pub const last_frame = 210
 pub const seconds = F64(last_frame) / frames_per_second
 
+// A streak reaches this many frames ahead of its grain, and as many behind. If it only trailed, it
+// would show which way the clip was filmed.
+pub const streak_reach = 6
+
+// `path` is where the grain is in each of those frames, so the grain itself is at its middle.
+pub data Streak { grain: Grain, path: List<Point> } where path.size == 2 * streak_reach + 1
+
+data Frame { places: List<Point>, streaks: List<Streak> }
+
 // The grains that hop are the cast, and each frame says where they are. The rest are scenery.
 pub type Film {
   pub readonly water: Water,
   pub readonly camera: Camera,
   scenery: List<Sprite>,
   cast: List<Grain>,
-  frames: List<List<Point>>,
+  frames: List<Frame>,
 }
   claim @frames.size == last_frame + 1
   // No frame leaves out one of the cast, or has one too many.
-  claim every frame in @frames { frame.size == @cast.size }
+  claim every frame in @frames { frame.places.size == @cast.size }
 
 // A backward clip is never laid out afresh. It gets the forward clip's frames.
 pub fn Film.new(clip: Clip) -> Film {
@@ -60,7 +69,8 @@ pub fn Film.sprites(self, frame: Int) -> List<Sprite> {
   claim result.map(sprite => sprite.grain) == @scenery.map(sprite => sprite.grain) + @cast
   claim every grain: Grain { motion.copies_in(result, grain) == @copies_of(grain) }
 
-  @scenery + List.filled_by(@cast.size, i => Sprite { grain: @cast[i], at: @frames[frame][i] })
+  @scenery
+    + List.filled_by(@cast.size, i => Sprite { grain: @cast[i], at: @frames[frame].places[i] })
 }
 
 // The grains to paint. Leaving out the rest saves time.
@@ -79,6 +89,13 @@ pub fn Film.sprites_in_view(self, frame: Int, lens: Camera) -> List<Sprite> {
   claim every grain: Grain { motion.copies_in(result, grain) <= @copies_of(grain) }
 
   @sprites(frame).filter(sprite => lens.shows(sprite.at, -1.0))
+}
+
+// A streak for each grain that's in the air in this frame.
+pub fn Film.streaks(self, frame: Int) -> List<Streak> {
+  require 0 <= frame <= last_frame
+
+  @frames[frame].streaks
 }
 
 // The take's hops, timed so that the first and last frames have every grain at rest.
@@ -119,13 +136,17 @@ fn develop(filmed: Take) -> Film {
 
   // The cast is painted in the order of its numbers, which says nothing about which end came first.
   cast = opening.filter(sprite => movers.has(sprite.grain)).sorted_by(sprite => sprite.grain)
-  frames = List.filled_by(last_frame + 1, frame => {
+  places = List.filled_by(last_frame + 1, frame => {
     cast.map(sprite => position(sprite, hops, second_of(frame)))
+  })
+
+  frames = List.filled_by(last_frame + 1, frame => {
+    Frame { places: places[frame], streaks: streaks_at(frame, cast, places, hops) }
   })
 
   Film {
     water: filmed.water,
-    camera: camera.close_up(frames.flat_map(frame => frame)),
+    camera: camera.close_up(places.flat_map(frame => frame)),
     scenery: opening.filter(sprite => not movers.has(sprite.grain)),
     cast: cast.map(sprite => sprite.grain),
     frames,
@@ -139,4 +160,22 @@ fn position(start: Sprite, hops: [Flight], second: F64) -> Point {
   }
 
   point
+}
+
+// `places` says where each of the cast is in every frame.
+fn streaks_at(frame: Int, cast: [Sprite], places: [List<Point>], hops: [Flight]) -> List<Streak> {
+  flying = hops.filter(flight => flight.is_under_way(second_of(frame)))
+  var streaks = List<Streak>()
+  for i, sprite in cast {
+    if not flying.any(flight => flight.grain == sprite.grain) { continue }
+
+    // Before the first frame and after the last, a grain rests where that frame has it.
+    path = List.filled_by(2 * streak_reach + 1, step => {
+      places[(frame - streak_reach + step).clamp(0, last_frame)][i]
+    })
+
+    streaks.push(Streak { grain: sprite.grain, path })
+  }
+
+  streaks
 }

@@ -60,6 +60,8 @@ pub fn Flight.progress(self, second: F64) -> F64 {
   ((second - @middle) / duration + 0.5).clamp(0.0, 1.0)
 }
 
+pub fn Flight.is_under_way(self, second: F64) -> Bool { 0.0 < @progress(second) < 1.0 }
+
 // The path is laid out from its high end, whichever end the grain starts at. So a climb is exactly
 // a fall run backward, and the way that a grain moves can't give the direction away.
 pub fn Flight.point(self, progress: F64) -> Point {
