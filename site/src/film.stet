@@ -17,6 +17,16 @@ pub const streak_reach = 6
 // `path` is where the grain is in each of those frames, so the grain itself is at its middle.
 pub data Streak { grain: Grain, path: List<Point> } where path.size == 2 * streak_reach + 1
 
+// How far the grain travels, from one end of its streak to the other.
+pub fn Streak.length(self) -> F64 {
+  List
+    .filled_by(
+      @path.size - 1,
+      i => (@path[i + 1].x - @path[i].x).hypot(@path[i + 1].y - @path[i].y),
+    )
+    .sum()
+}
+
 data Frame { places: List<Point>, streaks: List<Streak> }
 
 // The grains that hop are the cast, and each frame says where they are. The rest are scenery.

@@ -66,18 +66,11 @@ pub fn clip_at_six(number: Int) -> Clip {
   played(11, 6).rounds.filter(round => round.answer.evidence != 0)[number - 1].clip
 }
 
-fn length_of(streak: Streak) -> F64 {
-  path = streak.path
-  List
-    .filled_by(path.size - 1, i => (path[i + 1].x - path[i].x).hypot(path[i + 1].y - path[i].y))
-    .sum()
-}
-
 test "two long falls have longer streaks than a short hop, and a still frame has none" {
   shown = Film(clip_at_six(3))
   (falls, hops) = (shown.streaks(84), shown.streaks(132))
   expect falls.size == 2 and hops.size == 1
-  expect falls.all(fall => length_of(fall) > 3.0 * length_of(hops[0]))
+  expect falls.all(fall => fall.length() > 3.0 * hops[0].length())
   for frame in [0, 114, last_frame] { expect shown.streaks(frame).is_empty() }
 }
 

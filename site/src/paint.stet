@@ -4,9 +4,10 @@ import math { tau }
 import ./bed { Grain }
 import ./camera { Camera }
 import ./falls
-import ./film { Film }
+import ./film { Film, Streak }
 import ./motion { Sprite, grain_radius }
 import ./paint_land { paint_bedrock, paint_land, scatter }
+import ./paint_streaks { paint_streak }
 import ./paint_water { paint_current, paint_fall, paint_pool, paint_rush }
 
 // The hue, saturation and lightness of each band of the rock, from the bottom up.
@@ -23,7 +24,8 @@ pub fn paint_live(pen: CanvasRenderingContext2D, sprites: [Sprite], lip: F64, se
   paint_fall(pen, lip)
   paint_rush(pen, lip, second)
   paint_bedrock(pen)
-  paint_grains(pen, sprites)
+  paint_discs(pen, sprites)
+  for sprite in sprites { paint_grain(pen, sprite) }
 }
 
 // This depends on nothing but its arguments, so a frame looks the same whichever way it's reached.
@@ -34,7 +36,7 @@ pub fn paint_frame(pen: CanvasRenderingContext2D, film: Film, frame: Int, camera
   paint_current(pen, film.water)
   paint_fall(pen, F64(film.water.lip))
   paint_bedrock(pen)
-  paint_grains(pen, film.sprites_in_view(frame, camera))
+  paint_grains(pen, film.sprites_in_view(frame, camera), film.streaks(frame))
 }
 
 // From here on the pen draws in grains, with y upward.
@@ -43,14 +45,25 @@ fn aim(pen: CanvasRenderingContext2D, camera: Camera) {
   pen.set_transform(camera.scale(), 0, 0, -camera.scale(), origin.x, origin.y)
 }
 
-fn paint_grains(pen: CanvasRenderingContext2D, sprites: [Sprite]) {
-  // A dark disc behind each grain fills the chinks between them.
+// Streaks go over the dark discs of the grains in the air, so that each joins its grain. They go
+// under every face, and under all of a grain that's at rest.
+fn paint_grains(pen: CanvasRenderingContext2D, sprites: [Sprite], streaks: [Streak]) {
+  flying = Set.of(streaks.map(streak => streak.grain))
+  paint_discs(pen, sprites.filter(sprite => flying.has(sprite.grain)))
+  for streak in streaks {
+    paint_streak(pen, streak, color_of(streak.grain, 0.0), streaks.size)
+  }
+
+  paint_discs(pen, sprites.filter(sprite => not flying.has(sprite.grain)))
+  for sprite in sprites { paint_grain(pen, sprite) }
+}
+
+// A dark disc behind each grain fills the chinks between them.
+fn paint_discs(pen: CanvasRenderingContext2D, sprites: [Sprite]) {
   pen.fill_style = "#1b1518"
   for sprite in sprites {
     fill_oval(pen, sprite.at.x, sprite.at.y, grain_radius, grain_radius, 0.0)
   }
-
-  for sprite in sprites { paint_grain(pen, sprite) }
 }
 
 // Each grain keeps its own shade and tilt, so that the eye can follow it.

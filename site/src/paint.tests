@@ -7,7 +7,7 @@ import ./visit { colors_at, ledge_opening, start_game }
 with test_tabs
 
 // The color of a grain's face, worked out from its "hsl(24 30% 52%)" as CSS defines that.
-fn face_color(grain: Grain) -> List<F64> {
+pub fn face_color(grain: Grain) -> List<F64> {
   parts =
     color_of(grain, 0.0).replace("hsl(", "").replace("%", "").replace(")", "").split(' ').list()
   [hue, saturation, lightness] = parts.filter_map(part => part.to_float()) else panic("it's HSL")
@@ -23,7 +23,7 @@ fn is_face_of(grain: Grain, seen: TestColor) -> Bool {
   [F64(seen.r) - face[0], F64(seen.g) - face[1], F64(seen.b) - face[2]].all(it => it.abs() <= 1.5)
 }
 
-fn distance(a: Point, b: Point) -> F64 { (a.x - b.x).hypot(a.y - b.y) }
+pub fn distance(a: Point, b: Point) -> F64 { (a.x - b.x).hypot(a.y - b.y) }
 
 // A point in view where this grain's face should show, clear of its glint and of the other grains.
 fn place_to_look(sprite: Sprite, scene: [Sprite], lens: Camera) -> Point? {
@@ -42,7 +42,7 @@ fn place_to_look(sprite: Sprite, scene: [Sprite], lens: Camera) -> Point? {
 }
 
 // Returns the grains that it could look at.
-fn expect_painted(
+pub fn expect_painted(
   tab: BrowserTab,
   sprites: [Sprite],
   scene: [Sprite],
@@ -56,7 +56,7 @@ fn expect_painted(
   looks.map(look => look.0)
 }
 
-fn frame_on(tab: BrowserTab) -> Int {
+pub fn frame_on(tab: BrowserTab) -> Int {
   tab.value(css("progress")).to_int() else panic("it's a number")
 }
 
