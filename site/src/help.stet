@@ -43,7 +43,9 @@ view Explanation() {
   </p>
   <p>
     "Follow the evidence and the next clip holds less of it. Sometimes the hops cancel out exactly, "
-    "and those clips never count. The water is frozen in every clip, so only the grains can tell you."
+    "and those clips never count. The water is frozen in every clip, so only the grains can tell you. "
+    "A grain in the air has a streak, which shows its path just ahead and just behind, so it looks "
+    "the same either way."
   </p>
   <p>
     "Your "<strong>"threshold"</strong>" is the evidence at which you're right three times in "
