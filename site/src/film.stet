@@ -27,6 +27,13 @@ pub fn Streak.length(self) -> F64 {
     .sum()
 }
 
+// Whether the middle of the streak is just where its own grain is.
+spec fn Streak.joins_its_grain(self, cast: [Grain], places: [Point]) -> Bool {
+  any i, place in places {
+    i < cast.size and cast[i] == @grain and identical(@path[streak_reach], place)
+  }
+}
+
 data Frame { places: List<Point>, streaks: List<Streak> }
 
 // The grains that hop are the cast, and each frame says where they are. The rest are scenery.
@@ -40,6 +47,9 @@ pub type Film {
   claim @frames.size == last_frame + 1
   // No frame leaves out one of the cast, or has one too many.
   claim every frame in @frames { frame.places.size == @cast.size }
+  claim every frame in @frames {
+    every streak in frame.streaks { streak.joins_its_grain(@cast, frame.places) }
+  }
 
 // A backward clip is never laid out afresh. It gets the forward clip's frames.
 pub fn Film.new(clip: Clip) -> Film {
@@ -108,6 +118,16 @@ pub fn Film.streaks(self, frame: Int) -> List<Streak> {
   @frames[frame].streaks
 }
 
+// A backward clip has the forward clip's very streaks, in the opposite order.
+pub proof fn streaks_are_mirrored(filmed: Take, frame: Int) {
+  require 0 <= frame <= last_frame
+  claim if Film(Clip { filmed, direction: :forward }) returns forward {
+    if Film(Clip { filmed, direction: :backward }) returns backward {
+      identical(backward.streaks(frame), forward.streaks(last_frame - frame))
+    }
+  }
+}
+
 // The take's hops, timed so that the first and last frames have every grain at rest.
 pub fn flights(filmed: Take) -> List<Flight> {
   claim result.size == filmed.hops.size
@@ -174,6 +194,22 @@ fn position(start: Sprite, hops: [Flight], second: F64) -> Point {
 
 // `places` says where each of the cast is in every frame.
 fn streaks_at(frame: Int, cast: [Sprite], places: [List<Point>], hops: [Flight]) -> List<Streak> {
+  require 0 <= frame <= last_frame and places.size == last_frame + 1
+  claim every streak in result {
+    streak.joins_its_grain(cast.map(sprite => sprite.grain), places[frame])
+  }
+
+  // A grain has a streak just if it's in the air.
+  claim every streak in result {
+    hops.any(flight => flight.grain == streak.grain and flight.is_under_way(second_of(frame)))
+  }
+
+  claim every sprite in cast {
+    if hops.any(flight => flight.grain == sprite.grain and flight.is_under_way(second_of(frame))) {
+      result.any(streak => streak.grain == sprite.grain)
+    }
+  }
+
   flying = hops.filter(flight => flight.is_under_way(second_of(frame)))
   var streaks = List<Streak>()
   for i, sprite in cast {

@@ -18,6 +18,8 @@ const bands = [
 
 // `lip` is the column where the water is drawn, which may lie between two.
 pub fn paint_live(pen: CanvasRenderingContext2D, sprites: [Sprite], lip: F64, second: F64) {
+  claim paint_streak never called
+
   aim(pen, camera.wide_shot)
   paint_land(pen)
   paint_pool(pen)
@@ -30,6 +32,9 @@ pub fn paint_live(pen: CanvasRenderingContext2D, sprites: [Sprite], lip: F64, se
 
 // This depends on nothing but its arguments, so a frame looks the same whichever way it's reached.
 pub fn paint_frame(pen: CanvasRenderingContext2D, film: Film, frame: Int, camera: Camera) {
+  // No streak is painted over a grain's face.
+  claim before paint_streak(_, _, _, _) { paint_grain never called }
+
   aim(pen, camera)
   paint_land(pen)
   paint_pool(pen)

@@ -9,11 +9,14 @@ pub fn is_marked(pixel: Point, entries: [Entry], second: F64, camera: Camera) ->
   for entry in begun {
     for step in 0..=100 {
       at = camera.pixel(entry.flight.point(entry.flight.progress(second) * F64(step) / 100.0))
-      if (at.x - pixel.x).hypot(at.y - pixel.y) < if step == 100 { 30.0 } else { 12.0 } { return true }
+      if (at.x - pixel.x).hypot(at.y - pixel.y) < if step == 100 { 30.0 } else { 12.0 } {
+        return true
+      }
     }
   }
 
-  figures(begun, second, camera).any(it => (it.at.x - pixel.x).abs() < 56.0 and (it.at.y - pixel.y).abs() < 32.0)
+  figures(begun, second, camera)
+    .any(it => (it.at.x - pixel.x).abs() < 56.0 and (it.at.y - pixel.y).abs() < 32.0)
 }
 
 // The hops are worth 4, 2 and -2 bits, and are halfway at 1.075, 1.75 and 2.7625 seconds.
