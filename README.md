@@ -29,7 +29,10 @@ and fades with distance from it. A grain at rest has none, and nor does the firs
 - **It reaches as far ahead of the grain as behind,** a tenth of a second each way. A tail alone would
   either make a reversed clip's frames differ from the forward one's, or give its direction away.
 - **It's part of the frame,** so it stays when you pause or scrub.
-- **It's painted under every grain,** and under a review's arrows and figures.
+- **It's painted under every grain's face,** and under a review's arrows and figures. It covers the dark
+  outline of a grain that's in the air, so that the two join.
+- **A short one is broad, and a long one tapers.** With more than four grains in the air they're all
+  fainter, so that a collapse doesn't smear.
 
 ## Your record
 
@@ -96,8 +99,11 @@ The brief left these open:
 
 | Rule | Proved | Only tested |
 |-|-|-|
-| A reversed clip has exactly the same frames in the opposite order. | A backward film is the forward film with its frames reversed, and the same scenery, water and camera. | That the page plays those frames from the first, in order and at an even pace, that nothing but the grains moves, and that a reversed hop moves just as a real one would. |
+| A reversed clip has exactly the same frames in the opposite order. | A backward film is the forward film with its frames reversed, streaks included, and the same scenery, water and camera. | That the page plays those frames from the first, in order and at an even pace, that nothing but the grains and their streaks moves, and that a reversed hop moves just as a real one would. |
 | No grain appears or vanishes. | Every hop keeps each grain. Every still of every clip in a game has just the grains that the ledge began with, and so does the live waterfall, however it's wound. Each frame lists just those grains. A grain with any part in view is among those to paint, if the camera is within 1,000 grains of the scene. | That they're painted, each in its place and color, even at the close-up's edge, and that those that move stay in the picture. |
+| A grain has a streak just while it's in the air. | A frame's streaks are made for just the grains whose hops are under way, and the middle of each one's path is where its grain is. The first screen's waterfall paints none. | That each frame is given its own streaks, that a path covers a tenth of a second each way, and that it's painted in its grain's color and fades, before a call, in a review and from the record. How a collapse looks was judged only by eye. |
+| A streak doesn't tell which way a clip was filmed. | A backward film has the forward film's very streaks, in the opposite order of frames. | That they lie where they would if the grains had really hopped that way, and that a streak's two ends are painted alike. |
+| A streak never hides a grain. | In a frame, no streak is painted after any grain's face. | That the faces show in their places and colors among streaks, and that a review's arrows are drawn over them. |
 | Every hop has a possible reverse. | The reverse is allowed, carries the same grain, restores the bed, and takes a finite number of flips. Only those flips decide whether a nudged grain hops. A reversed take is one that the water could have made. | That the coins are fair, and that every gap is nudged equally often both ways. |
 | The evidence comes from the hops' chances. | Each hop's evidence is the flips that its reverse needs, less its own, under the water that it was made in. A clip's evidence is that of the hops as they're shown, and reversing it changes only the sign. The game's check on a take passes its reverse too, so that check doesn't turn flukes away. | That the evidence is right as often as its odds say, at 1 to 4 bits, in the clips of whole games. |
 | A review accounts for the clip's evidence. | It has each hop's evidence in the order shown, and its total runs from zero to the clip's evidence. Its drift is the hops with the current less those against it, and its fall and drift add up to that evidence. | That the fall is the height that the grains lost, and that the page shows these figures. |
@@ -108,7 +114,7 @@ The brief left these open:
 | The way that a take is timed doesn't mark its start. | Its hops' times are in order and between 0 and 1. A take is one whole trial, which runs for a number of nudges that's fixed beforehand. Those are timed and shown alike from both ends, apart from rounding. A trial's score in the search ignores when its hops came, and the game's check on a take passes its reverse too. | That the search goes by that score alone, and the game by that check. That when the hops come is hardly a better guide than guessing, in takes of 0, 2, 8 and 25 bits, and in whole games' clips of 8 bits or less. |
 | A clip doesn't open where the last one closed. | Nothing. | That at least a quarter of the columns have a new grain on top. |
 | The water doesn't mark a clip's start. | In every clip of a game, it pours over the lip of the first still, and over that of the last. | That it's painted the same throughout. |
-| Until you call a clip, only its picture tells you about it. | The game gives the page the current clip once it's been called, and not before. Until then the page gets its film, and a view that reads the clip, calls it in a copy of the game, or asks the film where its grains are doesn't compile. | That the page's elements, text and attributes are the same for forward and backward clips, blanks and flukes. That covers the usual attributes, and any that the code or the style sheet names. |
+| Until you call a clip, only its picture tells you about it. | The game gives the page the current clip once it's been called, and not before. Until then the page gets its film, and a view that reads the clip, calls it in a copy of the game, or asks the film where its grains or streaks are doesn't compile. | That the page's elements, text and attributes are the same for forward and backward clips, blanks and flukes. That covers the usual attributes, and any that the code or the style sheet names. |
 | A clip is called only by a press made once it has begun. | Nothing. | That an arrow, the mouse or a finger that went down earlier doesn't call it, and that a fresh press does. |
 | A double tap or double click on a call leaves its verdict showing, and one on See your results leaves those. | Nothing. | That it does, for calls at six sizes of window. The second press is dropped if it's within half a second and 100 pixels of the first. Keys always go on at once. |
 | Practice never changes your list, your level, your best or your count. | A game is marked as practice just if its ledge had been noted before its first call, which notes it, and its later calls keep that mark. No call in such a game changes the list, the best or the count. Noting a ledge forgets another only if 200 remain. | That the page goes by that mark and says so, across reloads and tabs, that its level comes from that list, and that it's the oldest ledge that's forgotten. |
@@ -121,7 +127,7 @@ The brief left these open:
 | The same ledge and calls always give the same clips, scores and threshold. | Nothing. | That three whole games match their recorded hops, scores and thresholds. |
 | A small screen hides nothing of a review's picture, the list of clips or the record. | Nothing. | That no element overlaps the picture, and that the record's chart and each list's headings and columns are in view, in windows from 320 pixels wide. |
 
-Most of the proofs are about calls that return, and none says what's drawn. That a hop is allowed is
+Most of the proofs are about calls that return, and none says how the picture looks. That a hop is allowed is
 checked at run time where a trial is replayed or the waterfall is wound back. A take's evidence and
 its lip are checked for every clip, and the game searches again until they suit. The threshold's
 estimate is only tested, against simulated players. Page tests play whole games, and read back the
@@ -151,7 +157,7 @@ It's all in site/src, with each file's tests beside it.
 | Clips and their evidence | take, scout, clip, ledger |
 | The game | game, scorecard, threshold, records, level, wording |
 | Frames and the camera | motion, film, camera, reel |
-| Painting | paint, paint_land, paint_water, paint_marks |
+| Painting | paint, paint_land, paint_water, paint_streaks, paint_marks |
 | The page's state | session, projector, keys, presses |
 | Views | app, welcome, waterfall, play, screen, review, verdict, trail, results, curves, history, share, help, standing, record_screen, game_list, trend |
 
