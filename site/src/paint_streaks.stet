@@ -19,7 +19,7 @@ pub fn paint_streak(pen: CanvasRenderingContext2D, streak: Streak, color: Str, c
   pen.line_cap = :round
   pen.line_join = :round
   pen.stroke_style = color
-  pen.global_alpha = stroke_opacity * min(F64(uncrowded) / F64(crowd), 1.0)
+  pen.global_alpha = stroke_opacity * min(F64(uncrowded) / F64(crowd), 1.0).sqrt()
   for stroke in 1..=strokes {
     share = F64(stroke) / F64(strokes)
     pen.line_width = 1.0 + (tip_width - 1.0) * share

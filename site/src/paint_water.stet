@@ -59,7 +59,7 @@ pub fn paint_fall(pen: CanvasRenderingContext2D, lip: F64) {
   pen.fill_rect(x - 6.0, pool_level - 6.0, 12, 12)
 }
 
-// Streaks and spray, which would give a clip away, so only the live waterfall has them.
+// Rushing water and spray, which would give a clip away, so only the live waterfall has them.
 pub fn paint_rush(pen: CanvasRenderingContext2D, lip: F64, second: F64) {
   pen.stroke_style = "rgb(240 252 255 / 0.6)"
   pen.line_width = 0.1
