@@ -97,41 +97,72 @@ The brief left these open:
 
 ## The rules, and how each is checked
 
+To make a clip, the game runs the simulation many times, and chooses one run that has about the evidence
+it wants. That's the *take*. A coin then decides which way it's played.
+
+Three gaps apply to many of the rules:
+
+- **No proof says what the page draws.** Tests play whole games, and read back the figures, the charts
+  and the canvas's pixels.
+- **No proof says that a save lasts.** If the browser is killed, or what it saved is damaged, games can be
+  lost and clips called again. A ledge whose calls were never saved isn't practice. A tab that says it can't
+  save may also show a record as erased when it isn't.
+- **Most proofs don't rule out a crash, or a search that never ends.** Some things are checked as the
+  page runs: that each replayed hop is allowed, and that each take has the right evidence and leaves the
+  lip where it was. The game searches again until a take passes.
+
+### The picture
+
 | Rule | Proved | Only tested |
 |-|-|-|
-| A reversed clip has exactly the same frames in the opposite order. | A backward film is the forward film with its frames reversed, streaks included, and the same scenery, water and camera. | That the page plays those frames from the first, in order and at an even pace, that nothing but the grains and their streaks moves, and that a reversed hop moves just as a real one would. |
-| No grain appears or vanishes. | Every hop keeps each grain. Every still of every clip in a game has just the grains that the ledge began with, and so does the live waterfall, however it's wound. Each frame lists just those grains. A grain with any part in view is among those to paint, if the camera is within 1,000 grains of the scene. | That they're painted, each in its place and color, even at the close-up's edge, and that those that move stay in the picture. |
-| A grain has a streak just while it's in the air. | A frame's streaks are made for just the grains whose hops are under way, and the middle of each one's path is where its grain is. The first screen's waterfall paints none. | That each frame is given its own streaks, that a path covers a tenth of a second each way, and that it's painted in its grain's color and fades, before a call, in a review and from the record. How a collapse looks was judged only by eye. |
-| A streak doesn't tell which way a clip was filmed. | A backward film has the forward film's very streaks, in the opposite order of frames. | That they lie where they would if the grains had really hopped that way, and that a streak's two ends are painted alike. |
-| A streak never hides a grain. | In a frame, no streak is painted after any grain's face. | That the faces show in their places and colors among streaks, and that a review's arrows are drawn over them. |
-| Every hop has a possible reverse. | The reverse is allowed, carries the same grain, restores the bed, and takes a finite number of flips. Only those flips decide whether a nudged grain hops. A reversed take is one that the water could have made. | That the coins are fair, and that every gap is nudged equally often both ways. |
-| The evidence comes from the hops' chances. | Each hop's evidence is the flips that its reverse needs, less its own, under the water that it was made in. A clip's evidence is that of the hops as they're shown, and reversing it changes only the sign. The game's check on a take passes its reverse too, so that check doesn't turn flukes away. | That the evidence is right as often as its odds say, at 1 to 4 bits, in the clips of whole games. |
-| A review accounts for the clip's evidence. | It has each hop's evidence in the order shown, and its total runs from zero to the clip's evidence. Its drift is the hops with the current less those against it, and its fall and drift add up to that evidence. | That the fall is the height that the grains lost, and that the page shows these figures. |
+| A reversed clip has exactly the same frames in the opposite order. | It has the forward clip's frames, streaks included, from last to first, with the same still grains, water and camera. | That the page plays them from the start, in order and at an even pace, that only the grains and their streaks move, and that a reversed hop moves just as a real one would. |
+| No grain appears or vanishes. | Every frame of every clip has just the grains that the ledge began with, and so does the first screen's waterfall, however it's wound. A grain with any part in view is among those to paint, for any camera near the scene. | That they're painted, each in its place and color, even at the picture's edge, and that those that move stay in the picture. In a collapse, one can pass behind another for a moment. |
+| A grain has a streak just while it's in the air. | Streaks are made for just the grains whose hops are under way, and each is centered on its grain. The first screen's waterfall paints none. | When a hop is under way, that each frame gets its own streaks, and their length, color and fading, before a call, in a review and from the record. How a collapse looks was judged only by eye. |
+| A streak never hides a grain. | In each frame, every streak is painted before any grain's face. | That the faces show in their places and colors among streaks, and that a review's arrows are drawn over them. |
 | Chevrons mark where the current runs. | Nothing. | That they point downstream in just the gaps where the current adds to a hop's evidence. They're drawn only in the pool, and grains can hide them. |
-| Difficulty is set from the clip's actual evidence. | A call is recorded with its clip's own evidence. Blanks aside, the next clip holds less than that if you called the way that it pointed, down to 1 bit. If you didn't, it holds more, or at least 150 bits, as the first clip does. The game looks for a blank only after five clips, and not just after another. | That the search ends, how often there's a blank, and that the clips settle near what a player can sense. |
-| Clips with no evidence never count against you. | Calling one leaves the scorecard exactly as it was. The card has the answer to every other clip, and to none of those. A clip can be called only once. | That the scores and the threshold on the page are that scorecard's, and that your call on a blank makes no difference to later clips. |
-| A clip's direction doesn't depend on its take. | Each clip is the one take that was chosen, played the way that one coin fell. The coin is tossed afterward, and is given only the random generator. | That it's fair for blanks, flukes, faint clips, strong ones and first ones, and doesn't follow the toss before. |
-| The way that a take is timed doesn't mark its start. | Its hops' times are in order and between 0 and 1. A take is one whole trial, which runs for a number of nudges that's fixed beforehand. Those are timed and shown alike from both ends, apart from rounding. A trial's score in the search ignores when its hops came, and the game's check on a take passes its reverse too. | That the search goes by that score alone, and the game by that check. That when the hops come is hardly a better guide than guessing, in takes of 0, 2, 8 and 25 bits, and in whole games' clips of 8 bits or less. |
+| A small screen hides nothing of a review's picture, the list of clips or the record. | Nothing. | That nothing overlaps the picture, and that the record's chart and each list's headings and columns are in view, in windows from 320 pixels wide. |
+
+### Evidence and scoring
+
+| Rule | Proved | Only tested |
+|-|-|-|
+| Every hop has a possible reverse. | The reverse is allowed, puts the same grain back, and needs only a finite number of heads. Only the coins decide whether a nudged grain hops. So the water could have made any reversed clip. | That the coins are fair, and that every gap is nudged equally often both ways. |
+| The evidence comes from the hops' chances. | A hop's evidence is the flips that its reverse needs, less its own. A clip's is the sum for its hops as they're shown, and reversing it changes only the sign. The check on a take would pass its reverse too, so it doesn't turn flukes away. | That the evidence is right as often as its odds say, at 1 to 4 bits, in whole games. |
+| A review accounts for the clip's evidence. | It counts each hop in the order shown, and its total runs from zero to the clip's evidence. Its drift is the hops with the current less those against it, and its fall and drift add up to that evidence. | That the fall is the height that the grains lost, and that the page shows these figures. Where hops crowd together, some may get no figure in the picture. |
+| Difficulty is set from the clip's actual evidence. | Blanks aside, if you follow a clip's evidence, the next holds less, down to 1 bit. If you don't, it holds more, or at least 150 bits, as the first clip does. The game looks for a blank only after five clips, and not just after another. | How large each step is, how often there's a blank, and that the clips settle near what a player can sense. |
+| Clips with no evidence never count against you. | Calling one leaves the scorecard exactly as it was. The card has your answer to every other clip, once. | That the page's scores and threshold come from that card, and that your call on a blank makes no difference to later clips. |
+| Your threshold is where you're right three times in four. | Nothing. | That the estimate finds the threshold of simulated players. |
+| The same ledge and calls always give the same clips, scores and threshold. | Nothing. | That three whole games match their recorded hops, scores and thresholds. |
+
+### Keeping a clip's direction secret
+
+| Rule | Proved | Only tested |
+|-|-|-|
+| A coin decides each clip's direction. | It's tossed once, after the take is chosen, and is told nothing about the take. The clip is played the way that it fell. | That it's fair for blanks, flukes, faint clips, strong ones and first ones, and doesn't follow the toss before. |
+| A streak doesn't tell which way a clip was filmed. | Nothing. A reversed clip is proved to have the same streaks, but a telltale tail would pass that too. | That they lie where they would if the grains had really hopped that way, and that a streak's two ends are painted alike. |
+| A clip's timing doesn't mark its start. | A take is one whole run, whose length is fixed beforehand. It's timed and shown alike from both ends, apart from rounding. The score that the search gives a run ignores when its hops came, and the check on a take would pass its reverse too. | That nothing but that score and that check chooses the take. That when the hops come is hardly a better guide than guessing, in takes of 0, 2, 8 and 25 bits, and in whole games' clips of 8 bits or less. |
 | A clip doesn't open where the last one closed. | Nothing. | That at least a quarter of the columns have a new grain on top. |
-| The water doesn't mark a clip's start. | In every clip of a game, it pours over the lip of the first still, and over that of the last. | That it's painted the same throughout. |
-| Until you call a clip, only its picture tells you about it. | The game gives the page the current clip once it's been called, and not before. Until then the page gets its film, and a view that reads the clip, calls it in a copy of the game, or asks the film where its grains or streaks are doesn't compile. | That the page's elements, text and attributes are the same for forward and backward clips, blanks and flukes. That covers the usual attributes, and any that the code or the style sheet names. |
+| The water doesn't mark a clip's start. | It pours over the lip at both ends of every clip, since a take is used only if it passes that check. | That it's painted the same throughout. |
+| Until you call a clip, only its picture tells you about it. | Until then, the game gives the page only the frames. Code for a screen won't compile if it reads the clip, calls it in a copy of the game, or asks where its grains or streaks are. | That the page's elements, text and attributes are the same for forward and backward clips, blanks and flukes. That covers the usual attributes, and any that the code or the style sheet names. |
+
+### Presses
+
+| Rule | Proved | Only tested |
+|-|-|-|
 | A clip is called only by a press made once it has begun. | Nothing. | That an arrow, the mouse or a finger that went down earlier doesn't call it, and that a fresh press does. |
 | A double tap or double click on a call leaves its verdict showing, and one on See your results leaves those. | Nothing. | That it does, for calls at six sizes of window. The second press is dropped if it's within half a second and 100 pixels of the first. Keys always go on at once. |
-| Practice never changes your list, your level, your best or your count. | A game is marked as practice just if its ledge had been noted before its first call, which notes it, and its later calls keep that mark. No call in such a game changes the list, the best or the count. Noting a ledge forgets another only if 200 remain. | That the page goes by that mark and says so, across reloads and tabs, that its level comes from that list, and that it's the oldest ledge that's forgotten. |
-| No clip of a game is called twice, and no game is recorded twice. | The records take a call just if its tab has seen the unfinished game exactly as it stands, and a refused call changes nothing. Once a call has been taken, or its game finished or given up, nothing that's done to the records lets it be taken again. Only a game's twentieth call with evidence records it, and that leaves nothing to continue. A game that's given up isn't recorded. | That the page saves each call before it shows the verdict, even in a tab that missed the others' news. That it warns before giving up, that a stopped tab gives the right reason, and that a game that lost a call can't be continued. |
-| The record lists your latest 100 games. | A recorded game is added last, with the next number and just its own answers. The others stay, except that the oldest goes once there are 100. | That the page shows them newest first, with the right dates, figures and chart, that the best is the lowest threshold, and that looking changes nothing. |
-| Your level is from five games' calls, and never from blanks. | Of the games that it's given, it takes the last five, or all if there are fewer, and is one game's estimate of just their calls on clips with evidence. | That it's given the listed games that found a threshold, and the figures themselves. |
-| You're keener or duller only if the ranges are apart. | A change is reported only if one of the two ranges ends below the start of the other, and in the right direction. | That it's reported when they are, which games are compared, and that it waits for ten with a threshold. |
-| Erasing asks first. | The page erases only after a yes. That clears the list, the best and the count, and leaves the ledges and the unfinished game as they were. | That the page then shows none of them, and numbers the next game 1. |
-| A continued or reopened game is the one that you played. | Each call that's taken adds just its own answer to those that are kept. | That replaying those answers gives the same clips, scores and threshold. |
-| The same ledge and calls always give the same clips, scores and threshold. | Nothing. | That three whole games match their recorded hops, scores and thresholds. |
-| A small screen hides nothing of a review's picture, the list of clips or the record. | Nothing. | That no element overlaps the picture, and that the record's chart and each list's headings and columns are in view, in windows from 320 pixels wide. |
 
-Most of the proofs are about calls that return, and none says how the picture looks. That a hop is allowed is
-checked at run time where a trial is replayed or the waterfall is wound back. A take's evidence and
-its lip are checked for every clip, and the game searches again until they suit. The threshold's
-estimate is only tested, against simulated players. Page tests play whole games, and read back the
-figures, the charts and the canvas's pixels.
+### The record
+
+| Rule | Proved | Only tested |
+|-|-|-|
+| Practice never changes your list, your level, your best or your count. | A game is practice just if its ledge is remembered at its first call, and it stays that way. That call remembers the ledge, and forgets another only if 200 remain. No call in practice changes the list, the best or the count. | That the page says which games are practice, across reloads and tabs, that the level comes from the list, and that it's the oldest ledge that's forgotten. |
+| No clip of a game is called twice, and no game is recorded twice. | The record takes a call only from a tab that's up to date with the game, and a refused call changes nothing. It never takes the same call again, or any in a game that's finished or given up. Only a game's twentieth call with evidence lists it, and that leaves nothing to continue. | That the page saves each call before it shows the verdict, even in a tab that missed the others' news. That it warns before giving up, that a stopped tab gives the right reason, and that a game that lost a call can't be continued. |
+| The record lists your latest 100 games. | A game is added with the next number and just its own answers. The others stay, except that the oldest goes once there are 100. | That the page shows them newest first, with the right dates, figures and chart, that the best is the lowest threshold, and that looking changes nothing. |
+| Your level is from five games' calls, and never from blanks. | Of the games that qualify, it takes the last five, or all if there are fewer. It's worked out as one game's threshold is, from just their calls on clips with evidence. | That the games that qualify are the listed ones that found a threshold, and the figures themselves. |
+| You're keener or duller only if the ranges are apart. | A change is reported only if one range ends below the start of the other, and in the right direction. | That it's reported when they are, which games are compared, and that it waits for ten with a threshold. |
+| Erasing asks first. | Erase my record goes ahead only after a yes, though [a double tap that slips can give that yes](REVIEWS.md). It clears the list, the best and the count, and leaves the ledges and the unfinished game as they were. | That the page then shows none of them, and numbers the next game 1. |
+| A continued or reopened game is the one that you played. | Each call adds just its own answer to those that are kept. | That replaying those answers gives the same clips, scores and threshold. |
 
 ### Hints that the evidence doesn't count
 
