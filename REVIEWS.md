@@ -43,3 +43,52 @@ I saw each of these, but they may be what you want.
    figure in any frame, though the total counts it. In six games, five clips lost a figure, all of 23 bits or more.
 7. **In a collapse, one grain can hide another.** On ledge 14, call the first clip Forward. In the second,
    two grains look like one from frame 130 to 141. That fifth of a second was the longest in 30 games.
+
+## 2027-01-09, of 0ae10af
+
+This looked where the review above didn't. In Chromium I tried short phone windows, large text, forced colors,
+six languages, twelve time zones (some unknown to the browser), keys after the focus had moved, the browser's
+Back, presses while a game was opening, and a new build arriving during a game. I also ran 320 simulated games,
+120 of them by a player who starts badly and then learns. The wait for a clip doesn't give away a fluke or a
+blank, and a game that's begun in the build from before streaks goes on in today's.
+
+### Three bugs
+
+**1. Sixteen good calls in a row are "too near to guesses".**
+
+- **Input.** Go against the first four clips, as someone might who's still learning, and follow the evidence
+  of all the rest. On ledge 11 that's `FBBBFFBFBBFFFBFBFBBBFFB`, with blanks, where F is Forward.
+- **Right answer.** A threshold, however wide its range, or at least a true reason for giving none. The player
+  read every clip from 184 bits down to 1, which a guesser does once in 65,536 tries. SPEC.md promises to find
+  how little they need, and README.md accepts that even a lucky guesser is told.
+- **What it did.** It said "Time's direction got away from you. Your calls were too near to guesses", beside a
+  score of 15 of 20. All 30 ledges that I simulated gave no threshold.
+- **How far it goes.** With one miss fewer (`FBBFBFFBBFBFBFFBBBFBB`), it says "about 1.7 bits", as for a perfect
+  game, and "probably between 1.7 and 717 bits".
+
+**2. On a short phone, a call scrolls its review off the screen.**
+
+- **Input.** In a touch window of 375 by 629, start ledge 11, and tap Backward.
+- **Right answer.** The picture stays in view while the review plays. README.md says that a small screen hides
+  nothing of a review's picture, in windows from 320 pixels wide.
+- **What it did.** The page jumped down 347 pixels, and the review played to its end with none of the picture
+  showing. To see it, I'd have to scroll up and play it again. That happened on five of the first six clips.
+- **How far it goes.** It also happened at 375 by 553, 360 by 560 and 320 by 568, and in a practice game at
+  390 by 664 and 360 by 640. Outside practice those last two were fine, and so was 390 by 800.
+
+**3. The question about erasing vanishes unanswered, and comes back later unasked.**
+
+- **Input.** In Your record, open a game, and press Erase my record while it's still opening. With a game of
+  guesses, I had about two seconds for that, and 15 with the processor slowed six times.
+- **Right answer.** The question stays until it's answered, or else it's dropped.
+- **What it did.** The game's results replaced the question. I pressed Play again, finished a new game, and
+  pressed Your record, which opened with "Erase your record?" over it. Back from the results brings it up too,
+  and its Erase still works. Nothing is erased without that press.
+
+### For the owner to decide
+
+1. **With large text, a clip that's watched from the results runs off a phone.** With the browser's font at
+   24 pixels, in a window 390 wide, the picture's right edge is cut off, along with most of Close and Reverse it.
+   A swipe doesn't bring them in, though a tap outside closes the clip. At 20 pixels it overflows a window of 360.
+2. **"N or Enter goes on" isn't always so.** Enter does nothing once you've clicked the scrubber or the picture,
+   and the N key does nothing on a Russian keyboard. Next clip still works.
