@@ -18,6 +18,11 @@ pub fn played(seed: Int, senses: Int) -> Game {
   game
 }
 
+// F is Forward, and B is Backward.
+pub fn calls_in(letters: Str) -> List<Direction> {
+  letters.bytes.map(letter => if letter == 'F' { Direction.forward } else { Direction.backward })
+}
+
 test "a game opens with a large collapse" {
   game = Game(each(0..30))
   expect game.clip.evidence().abs() >= 150

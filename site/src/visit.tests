@@ -3,7 +3,7 @@ import json
 import test_tabs { BrowserTab, TestColor, css, open_blank_tab, wait }
 import ./camera
 import ./clip { Direction, favored }
-import ./game { Game, peek }
+import ./game { Game, calls_in, peek }
 import ./motion { Point }
 import ./records { Records }
 
@@ -97,6 +97,15 @@ pub fn finish_game(tab: BrowserTab, ledge: Int, senses: Int) -> Game {
   twin = call_every_clip(tab, ledge, senses)
   tab.click("See your results")
   twin
+}
+
+// Makes each of these calls, which are spelled as `calls_in` reads them, and goes on after each.
+pub fn make_calls(tab: BrowserTab, letters: Str) {
+  for call in calls_in(letters) {
+    tab.click(call.label)
+    tab.press("n")
+    wait_for_lead_in()
+  }
 }
 
 // The points are in the canvas's own pixels.
