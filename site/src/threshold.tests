@@ -3,7 +3,7 @@ import ./scorecard { Answer, card_of }
 
 // Twenty calls by someone who misjudges each clip's evidence by a normal error of this many bits.
 // That's not the shape that the estimate assumes, just as a person's errors won't be.
-fn noisy_card(error: F64, seed: Int) -> Scorecard {
+pub fn noisy_card(error: F64, seed: Int) -> Scorecard {
   var card = Scorecard(), rng = random.new(seed)
   for _ in 0..20 {
     evidence = card.wanted()

@@ -1,6 +1,10 @@
 // A game's warm-up, which is left out of the threshold and the level.
 import test_tabs { css }
+import ./level { level_of }
+import ./records { Listed, new_year }
+import ./scorecard { Answer }
 import ./standing { standing_in }
+import ./threshold { noisy_card }
 import ./visit { load_game, make_calls, start_game }
 
 // On ledge 11, this misses two clips, and then reads every clip of 6 bits or more.
@@ -35,4 +39,41 @@ test "someone who misses four clips and then reads sixteen is told their thresho
   expect tab.texts(css(".scores dd"))[0] == "15 of 20"
   expect tab.texts(css("h2")) == ["You sense time's direction at about 1.7 bits."]
   expect tab.has_text(css(".range"), "between 1.7 and 2.2 bits")
+}
+
+// Calls on clips of this much evidence, where + follows it, - goes against it, and 0 is a blank.
+fn calls_at(bits: Int, signs: Str) -> List<Answer> {
+  signs.bytes.map(sign => Answer {
+    evidence: if sign == '0' { 0 } else { bits },
+    truth: :forward,
+    call: if sign == '+' { :forward } else { :backward },
+  })
+}
+
+// Every way to make this many calls.
+fn all_signs(calls: Int) -> List<Text> {
+  if calls == 0 { return [""] }
+  all_signs(calls - 1).flat_map(signs => ["{signs}+", "{signs}-"])
+}
+
+// Every start of up to five clips that ends in a miss, and has no three good calls running.
+fn slow_starts() -> List<Text> {
+  [1, 2, 3, 4, 5].flat_map(all_signs).filter(it => it.ends_with("-") and not it.contains("+++"))
+}
+
+fn listed_with(answers: [Answer]) -> Listed {
+  Listed { number: 1, day: new_year, ledge: 1, answers }
+}
+
+test "whatever is called before a player finds their feet, their threshold and level are the same" (
+  seed: u8,
+  first_bits: u8,
+) {
+  settled = calls_at(90, "+0++") + noisy_card(10.0, seed).answers[..12]
+  expected = listed_with(settled)
+  for signs in slow_starts() {
+    game = listed_with(calls_at(1 + Int(first_bits), "{signs}0") + settled)
+    expect game.estimate() == expected.estimate()
+    expect level_of([expected, game, game]) == level_of([expected, expected, expected])
+  }
 }
