@@ -34,13 +34,28 @@ and fades with distance from it. A grain at rest has none, and nor does the firs
 - **A short one is broad, and a long one tapers.** With more than four grains in the air they're all
   fainter, so that a collapse doesn't smear.
 
+## The warm-up
+
+Newcomers often miss the first clips while they learn, and the calls can't show who was still learning.
+So there's one simple rule. Leaving out blanks, find a game's first three calls running that follow the
+evidence. If they begin by clip 6, the calls before them are its *warm-up*. Otherwise it has none.
+
+The threshold is worked out from the calls after the warm-up, and the level and progress leave out each
+game's own. The clips, the scores and the list of clips take no notice of it. The rule has its limits:
+
+- **Someone who needs more than five clips to learn has no warm-up,** so all their early misses count,
+  and they may get a poor threshold or none.
+- **Three lucky calls end a warm-up,** and any misses after them count.
+- **It also leaves out real misses,** which flatters a player who finds the first clips hard. A simulated
+  one who needs 67 bits throughout is typically told 58, and would be told 69 without the rule.
+
 ## Your record
 
 - **The record** lists your latest 100 finished games, newest first and without practice, and charts
   their thresholds. A row opens that game's results. A game that drops off the list, or was played
   before there was one, still counts toward your best and your count, and so toward the numbering.
-- **Your level** is worked out as one game's threshold is, from all the calls of the latest five listed
-  games that found a threshold, or as many as there are. Practice and blanks never change it.
+- **Your level** is worked out as one game's threshold is, from the calls of the latest five listed games
+  that found a threshold, or as many as there are. Practice, warm-ups and blanks never change it.
 - **Progress** compares it with the level of the five such games before, once there are ten. You're
   keener or duller only if the two ranges neither overlap nor touch.
 - **An unfinished game** is kept from its first call, and Continue goes on from the first clip that
@@ -65,8 +80,7 @@ could both be heard. One that's killed, and not closed, may lose its last minute
 - **Ranges that are shown as touching do touch.** One that ends at 1.68 and one that starts at 1.72 are
   no clear change. That can happen only below about 2 bits.
 - **A replayed ledge is practice.** A best that was saved before that rule is kept.
-- **A lucky guesser may get a threshold.** About one game of pure guesses in nine is given one,
-  typically near 75 bits.
+- **A lucky guesser may get a threshold.** About one game of pure guesses in six is given one.
 - **The waterfall may pour at a pothole.** The lip is the first column that has lost two grains, and in
   about one game in 500 that's far upstream. The evidence is still exact.
 - **The [hints that remain](#hints-that-the-evidence-doesnt-count) are accepted,** and so is how flukes and blanks are chosen and scored.
@@ -132,6 +146,7 @@ Three gaps apply to many of the rules:
 | Difficulty is set from the clip's actual evidence. | Blanks aside, if you follow a clip's evidence, the next holds less, down to 1 bit. If you don't, it holds more, or at least 150 bits, as the first clip does. The game looks for a blank only after five clips, and not just after another. | How large each step is, how often there's a blank, and that the clips settle near what a player can sense. |
 | Clips with no evidence never count against you. | Calling one leaves the scorecard exactly as it was. The card has your answer to every other clip, once. | That the page's scores and threshold come from that card, and that your call on a blank makes no difference to later clips. |
 | Your threshold is where you're right three times in four. | Nothing. | That the estimate finds the threshold of simulated players. |
+| Warm-up calls never count toward your threshold or level. | The warm-up is just the calls before the first three running that follow the evidence, if those begin by clip 6. A threshold or a level is worked out from all the calls after each game's warm-up, and no others. | That the page shows those figures, and that a game with no warm-up has the threshold that it had before this rule. |
 | The same ledge and calls always give the same clips, scores and threshold. | Nothing. | That three whole games match their recorded hops, scores and thresholds. |
 
 ### Keeping a clip's direction secret
@@ -159,7 +174,7 @@ Three gaps apply to many of the rules:
 | Practice never changes your list, your level, your best or your count. | A game is practice just if its ledge is remembered at its first call, and it stays that way. That call remembers the ledge, and forgets another only if 200 remain. No call in practice changes the list, the best or the count. | That the page says which games are practice, across reloads and tabs, that the level comes from the list, and that it's the oldest ledge that's forgotten. |
 | No clip of a game is called twice, and no game is recorded twice. | The record takes a call only from a tab that's up to date with the game, and a refused call changes nothing. It never takes the same call again, or any in a game that's finished or given up. Only a game's twentieth call with evidence lists it, and that leaves nothing to continue. | That the page saves each call before it shows the verdict, even in a tab that missed the others' news. That it warns before giving up, that a stopped tab gives the right reason, and that a game that lost a call can't be continued. |
 | The record lists your latest 100 games. | A game is added with the next number and just its own answers. The others stay, except that the oldest goes once there are 100. | That the page shows them newest first, with the right dates, figures and chart, that the best is the lowest threshold, and that looking changes nothing. |
-| Your level is from five games' calls, and never from blanks. | Of the games that qualify, it takes the last five, or all if there are fewer. It's worked out as one game's threshold is, from just their calls on clips with evidence. | That the games that qualify are the listed ones that found a threshold, and the figures themselves. |
+| Your level is from five games' calls, and never from blanks. | Of the games that qualify, it takes the last five, or all if there are fewer. It's worked out as one game's threshold is, from just their calls on clips with evidence, after their warm-ups. | That the games that qualify are the listed ones that found a threshold, and the figures themselves. |
 | You're keener or duller only if the ranges are apart. | A change is reported only if one range ends below the start of the other, and in the right direction. | That it's reported when they are, which games are compared, and that it waits for ten with a threshold. |
 | Erasing asks first. | Erase my record goes ahead only after a yes, though [a double tap that slips can give that yes](REVIEWS.md). It clears the list, the best and the count, and leaves the ledges and the unfinished game as they were. | That the page then shows none of them, and numbers the next game 1. |
 | A continued or reopened game is the one that you played. | Each call adds just its own answer to those that are kept. | That replaying those answers gives the same clips, scores and threshold. |
@@ -186,7 +201,7 @@ It's all in site/src, with each file's tests beside it.
 |-|-|
 | The grains and their chances | bed, water, falls |
 | Clips and their evidence | take, scout, clip, ledger |
-| The game | game, scorecard, threshold, records, level, wording |
+| The game | game, scorecard, warm_up, threshold, records, level, wording |
 | Frames and the camera | motion, film, camera, reel |
 | Painting | paint, paint_land, paint_water, paint_streaks, paint_marks |
 | The page's state | session, projector, keys, presses |

@@ -12,7 +12,7 @@ import ./take { Take }
 pub const length = 20
 
 // The player first meets a clip with no evidence after this many others.
-const warm_up = 5
+const clips_before_blanks = 5
 
 // The water works for this many sweeps between clips. If a take began where the last one ended, its
 // first picture would give its direction away.
@@ -118,7 +118,9 @@ pub fn Game.advance(edit self) {
   // early on, or just after another.
   claim before choose_take(_, wanted) {
     wanted == old @card.wanted()
-      or (wanted == 0 and old @card.answers.size >= warm_up and (old @answer)?.evidence != 0)
+      or (wanted == 0
+        and old @card.answers.size >= clips_before_blanks
+        and (old @answer)?.evidence != 0)
   }
 
   last = @answer else return
@@ -126,7 +128,7 @@ pub fn Game.advance(edit self) {
 
   var bed = copy @clip.filmed.closing()
   falls.erode(edit bed, interval, edit @rng)
-  is_blank = @card.answers.size >= warm_up and last.evidence != 0 and @rng.below(6) == 0
+  is_blank = @card.answers.size >= clips_before_blanks and last.evidence != 0 and @rng.below(6) == 0
   @clip = film(bed, if is_blank { 0 } else { @card.wanted() }, edit @rng)
   @answer = none
 }

@@ -18,16 +18,17 @@ pub fn level_of(listed: [Listed]) -> Level? { pool_latest(with_thresholds(listed
 
 fn pool_latest(games: [Listed]) -> Level? {
   // It's estimated as one game is, from the last five games' calls without those on blanks.
-  claim before threshold.estimate(card) {
-    card.answers
-      == games[max(games.size - 5, 0)..].flat_map(it => it.answers).filter(it => it.evidence != 0)
+  claim before threshold.pooled(cards) {
+    cards.size == min(games.size, 5) and every i, card in cards {
+      card.answers == games[games.size - cards.size + i].answers.filter(it => it.evidence != 0)
+    }
   }
 
-  claim last threshold.estimate returned found and identical(result?.estimate, found)
+  claim last threshold.pooled returned found and identical(result?.estimate, found)
   claim if result is some(level) { level.games == min(games.size, 5) }
 
   latest = games[max(games.size - pooled_games, 0)..]
-  estimate = try threshold.estimate(card_of(latest.flat_map(game => game.answers)))
+  estimate = try threshold.pooled(latest.map(game => card_of(game.answers)))
   Level { estimate, games: latest.size }
 }
 

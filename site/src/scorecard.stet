@@ -53,7 +53,7 @@ pub type Scorecard { pub readonly answers: List<Answer> }
 
 pub fn Scorecard.new() -> Scorecard { Scorecard { answers: [] } }
 
-// The card that these answers make, whether they're from one game or from several.
+// The card that a game's answers make.
 pub fn card_of(answers: [Answer]) -> Scorecard {
   claim result.answers == answers.filter(answer => answer.evidence != 0)
 

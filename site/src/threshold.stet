@@ -4,7 +4,8 @@
 // by how well it explains when they followed the evidence and when they didn't. That leaves the
 // clips' true directions out of it, so flukes have no say.
 import math
-import ./scorecard { Scorecard }
+import ./scorecard { Answer, Scorecard }
+import ./warm_up
 
 pub const criterion = 0.75
 
@@ -46,20 +47,38 @@ pub fn Observer.threshold(self) -> F64 {
 // There are eight chances in ten that the player lies between `keenest` and `dullest`.
 pub data Estimate { keenest: Observer, likeliest: Observer, dullest: Observer }
 
-// This is none if the calls were too near to guesses to place the threshold among the clips.
 pub fn estimate(card: Scorecard) -> Estimate? {
-  weights = blurs.map(blur => likelihood(card, Observer { blur }))
+  claim before pooled(cards) { cards.size == 1 and identical(cards[0], card) }
+  claim last pooled returned found and identical(result, found)
+
+  pooled([card])
+}
+
+// One estimate from several games, each without its own warm-up.
+pub fn pooled(cards: [Scorecard]) -> Estimate? {
+  claim before fit(calls) {
+    calls == cards.flat_map(card => card.answers[warm_up.length(card)..])
+  }
+
+  claim last fit returned found and identical(result, found)
+
+  fit(cards.flat_map(card => card.answers[warm_up.length(card)..]))
+}
+
+// This is none if too many of the clearer clips were missed to place the threshold among them.
+fn fit(calls: [Answer]) -> Estimate? {
+  weights = blurs.map(blur => likelihood(calls, Observer { blur }))
   likeliest = quantile(weights, 0.5)
-  strongest = try card.answers.map(answer => answer.bits()).max()
-  followed = card.answers.count(answer => answer.follows_evidence())
-  if likeliest.threshold() > F64(strongest) or 2 * followed <= card.answers.size { return none }
+  strongest = try calls.map(answer => answer.bits()).max()
+  followed = calls.count(answer => answer.follows_evidence())
+  if likeliest.threshold() > F64(strongest) or 2 * followed <= calls.size { return none }
 
   Estimate { keenest: quantile(weights, 0.1), likeliest, dullest: quantile(weights, 0.9) }
 }
 
-fn likelihood(card: Scorecard, observer: Observer) -> F64 {
+fn likelihood(calls: [Answer], observer: Observer) -> F64 {
   var product = 1.0
-  for answer in card.answers {
+  for answer in calls {
     follows = observer.chance_of_following(F64(answer.bits()))
     product *= if answer.follows_evidence() { follows } else { 1.0 - follows }
   }

@@ -33,12 +33,12 @@ test "nobody's threshold is below the ideal observer's, and more blur always rai
 test "the estimate finds a known threshold, and its range usually holds it" {
   error = each(15.0, 40.0)
   truth = 0.674 * error
-  found = List.filled_by(200, seed => estimate(noisy_card(error, seed))).filter_map(it => it)
-  expect found.size >= 195
+  found = List.filled_by(4000, seed => estimate(noisy_card(error, seed))).filter_map(it => it)
+  expect found.size >= 3900
   close = found.count(it => truth / 2.0 < it.likeliest.threshold() < truth * 2.0)
   held = found.count(it => it.keenest.threshold() <= truth <= it.dullest.threshold())
-  expect close >= 150
-  expect held >= 145
+  expect close >= 3000
+  expect held >= 2900
 }
 
 test "someone who always follows the evidence is placed near the ideal observer" {
@@ -58,4 +58,12 @@ test "there's no estimate from no calls, or from calls that are no better than g
   expect estimate(Scorecard()) is none
   expect estimate(card_of(List.filled(20, wrong))) is none
   expect estimate(card_of(List.filled(10, wrong) + List.filled(10, right))) is none
+}
+
+test "a game with no warm-up is estimated from all of its calls" {
+  error = each(40.0, 400.0)
+  cards = List.filled_by(200, seed => noisy_card(error, seed))
+  plain = cards.filter(card => warm_up.length(card) == 0)
+  expect plain.size >= 50
+  for card in plain { expect estimate(card) == fit(card.answers) }
 }

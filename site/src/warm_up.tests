@@ -1,8 +1,7 @@
-// A game's warm-up, which is left out of the threshold and the level.
 import test_tabs { css }
 import ./level { level_of }
 import ./records { Listed, new_year }
-import ./scorecard { Answer }
+import ./scorecard { card_of }
 import ./standing { standing_in }
 import ./threshold { noisy_card }
 import ./visit { load_game, make_calls, start_game }
@@ -76,4 +75,18 @@ test "whatever is called before a player finds their feet, their threshold and l
     expect game.estimate() == expected.estimate()
     expect level_of([expected, game, game]) == level_of([expected, expected, expected])
   }
+}
+
+test "the warm-up is what comes before the first three good calls running, if they begin by clip 6" {
+  for signs in [0, 1, 2, 3, 4, 10].flat_map(all_signs) {
+    start = signs.find_bytes("+++") else 0
+    expected = if start < 6 { start } else { 0 }
+    expect length(card_of(calls_at(8, signs))) == expected
+    expect length(card_of(calls_at(8, signs.replace("+", "0+").replace("-", "0-")))) == expected
+  }
+}
+
+test "a fluke is a good call if it was followed, and a lucky call isn't" {
+  flukes = calls_at(2, "-+++").map(answer => Answer { ..answer, truth: :backward })
+  expect length(card_of(flukes)) == 1
 }
