@@ -41,7 +41,8 @@ So there's one simple rule. Leaving out blanks, find a game's first three calls 
 evidence. If they begin by clip 6, the calls before them are its *warm-up*. Otherwise it has none.
 
 The threshold is worked out from the calls after the warm-up, and the level and progress leave out each
-game's own. The clips, the scores and the list of clips take no notice of it. The rule has its limits:
+game's own. Results with a threshold say how long it was, if there was one. The clips, the scores and the
+list of clips take no notice of it. The rule has its limits:
 
 - **Someone who needs more than five clips to learn has no warm-up,** so all their early misses count,
   and they may get a poor threshold or none.
@@ -80,7 +81,8 @@ could both be heard. One that's killed, and not closed, may lose its last minute
 - **Ranges that are shown as touching do touch.** One that ends at 1.68 and one that starts at 1.72 are
   no clear change. That can happen only below about 2 bits.
 - **A replayed ledge is practice.** A best that was saved before that rule is kept.
-- **A lucky guesser may get a threshold.** About one game of pure guesses in six is given one.
+- **A lucky guesser may get a threshold.** About one game of pure guesses in six is accepted. Of 1,000
+  that were simulated, 135 were given one, typically near 90 bits.
 - **The waterfall may pour at a pothole.** The lip is the first column that has lost two grains, and in
   about one game in 500 that's far upstream. The evidence is still exact.
 - **The [hints that remain](#hints-that-the-evidence-doesnt-count) are accepted,** and so is how flukes and blanks are chosen and scored.

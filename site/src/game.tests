@@ -23,6 +23,16 @@ pub fn calls_in(letters: Str) -> List<Direction> {
   letters.bytes.map(letter => if letter == 'F' { Direction.forward } else { Direction.backward })
 }
 
+pub fn answers_to(ledge: Int, letters: Str) -> List<Answer> {
+  var game = Game(ledge)
+  for call in calls_in(letters) {
+    game.advance()
+    game.call(call)
+  }
+
+  game.answers()
+}
+
 test "a game opens with a large collapse" {
   game = Game(each(0..30))
   expect game.clip.evidence().abs() >= 150

@@ -53,6 +53,10 @@ view Explanation() {
     "worked out the same way, but from all the calls of your latest five games that found a "
     "threshold, or as many as you have. Practice and clips with no evidence never change it."
   </p>
+  <p>
+    "Both leave out a game's "<strong>"warm-up"</strong>". That's any calls before your first three "
+    "running that follow the evidence, so long as those begin by clip 6."
+  </p>
 }
 
 // One hop to the right, which falls this many steps. A step is 10 units of the drawing.

@@ -12,6 +12,7 @@ import ./share { ShareButton }
 import ./standing { Standing }
 import ./threshold { Estimate }
 import ./trail { Trail }
+import ./warm_up
 import ./wording { rough }
 
 // `listed` is the game's row, if it was opened from the record.
@@ -22,7 +23,11 @@ pub view Results(finished: Game, is_practice: Bool = false, listed: Listed? = no
     <section class="panel finding">
       if listed is some(row) { <Reopened row={row}/> }
       if is_practice { <Practice/> }
-      if @estimate is some(found) { <Finding estimate={found}/> } else { <NoFinding/> }
+      if @estimate is some(found) {
+        <Finding estimate={found} warm_up_calls={warm_up.length(finished.card)}/>
+      } else {
+        <NoFinding/>
+      }
       <Scores card={finished.card}/>
       <div class="row">
         <button class="primary large" on.click={if presses.accept(event) { session.start() }}>
@@ -47,7 +52,7 @@ view Reopened(row: Listed) {
   </header>
 }
 
-view Finding(estimate: Estimate) {
+view Finding(estimate: Estimate, warm_up_calls: Int) {
   live bits = estimate.likeliest.threshold()
 
   <h2 tabindex="-1" autofocus>
@@ -61,12 +66,17 @@ view Finding(estimate: Estimate) {
   <p class="muted range">
     "One game gives only a rough figure. Yours is probably {wording.range(estimate)} bits."
   </p>
+  if warm_up_calls > 0 {
+    <p class="muted warm-up">
+      "It leaves out a warm-up of {warm_up_calls.with_noun("call", "calls")} at the start."
+    </p>
+  }
 }
 
 view NoFinding() {
   <h2 tabindex="-1" autofocus>"Time's direction got away from you."</h2>
   <p>
-    "Your calls were too near to guesses to say how much evidence you need. Next time, watch for "
-    "the longest hop in each clip. If it's a fall, the clip is very likely running forward."
+    "You missed too many of the clearer clips to say how much evidence you need. Next time, watch "
+    "for the longest hop in each clip. If it's a fall, the clip is very likely running forward."
   </p>
 }

@@ -1,13 +1,18 @@
-import test_tabs { css }
+import test_tabs { BrowserTab, css }
+import ./game { answers_to }
 import ./level { level_of }
-import ./records { Listed, new_year }
+import ./records { Listed, Records, add_answers, new_year }
 import ./scorecard { card_of }
 import ./standing { standing_in }
 import ./threshold { noisy_card }
-import ./visit { load_game, make_calls, start_game }
+import ./visit { load_game, make_calls, open_with, start_game, wait_for_replay }
 
 // On ledge 11, this misses two clips, and then reads every clip of 6 bits or more.
 const slow_start = "FBFFFBBFFFBBBBBFBBBBFBB"
+
+fn says_warm_up(tab: BrowserTab, calls: Str) -> Bool {
+  tab.texts(css(".warm-up")) == ["It leaves out a warm-up of {calls} at the start."]
+}
 
 test "a slow start spoils neither a game's threshold, nor the level, nor the best" with test_tabs {
   set_time_limit(180s)
@@ -15,7 +20,7 @@ test "a slow start spoils neither a game's threshold, nor the level, nor the bes
   make_calls(tab, slow_start)
   expect tab.texts(css(".scores dd")) == ["16 of 20", "19 of 20"]
   expect tab.texts(css("h2")) == ["You sense time's direction at about 6.8 bits."]
-  expect tab.has_text(css(".range"), "between 3.9 and 19 bits")
+  expect tab.has_text(css(".range"), "between 3.9 and 19 bits") and says_warm_up(tab, "2 calls")
   expect tab.count(css(".history tbody tr")) == 23 and tab.count(css(".dot")) == 23
   tab.click("Challenge a friend")
   expect (tab.copied() else "").contains("at about 6.8 bits.")
@@ -23,7 +28,7 @@ test "a slow start spoils neither a game's threshold, nor the level, nor the bes
   load_game(tab, 12)
   make_calls(tab, "BBFBBBBBBBFFBBFFBBFFFB")
   expect tab.texts(css("h2")) == ["You sense time's direction at about 11 bits."]
-  expect tab.has_text(css(".range"), "between 6.3 and 32 bits")
+  expect tab.has_text(css(".range"), "between 6.3 and 32 bits") and says_warm_up(tab, "3 calls")
   expect standing_in(tab) == [
     "8.7 bits",
     "Probably between 5.4 and 16, from 2 games.",
@@ -37,7 +42,44 @@ test "someone who misses four clips and then reads sixteen is told their thresho
   make_calls(tab, "FBBBFFBFBBFFFBFBFBBBFFB")
   expect tab.texts(css(".scores dd"))[0] == "15 of 20"
   expect tab.texts(css("h2")) == ["You sense time's direction at about 1.7 bits."]
-  expect tab.has_text(css(".range"), "between 1.7 and 2.2 bits")
+  expect tab.has_text(css(".range"), "between 1.7 and 2.2 bits") and says_warm_up(tab, "4 calls")
+}
+
+// The results of a listed game on ledge 11 that had these calls.
+fn open_results(letters: Str) -> BrowserTab {
+  var records = Records()
+  add_answers(edit records, 11, answers_to(11, letters))
+  tab = open_with(records)
+  tab.click("Your record")
+  tab.click("Open game 1")
+  wait_for_replay()
+  tab
+}
+
+test "results with a threshold say how many calls were a warm-up, if any were" with test_tabs {
+  set_time_limit(120s)
+  (letters, calls, bits, range) = each(
+    ("FFFFBBBBBFBBBFBBBFBBBBF", "3 calls", "15", "7.4 and 45"),
+    ("FBBBBBFBFBFBBFBBBBFFB", "5 calls", "9.5", "4.5 and 35"),
+    ("BBFBBFBBBBBFBBBFFFBBBB", "", "5.9", "3.7 and 12"),
+  )
+  tab = open_results(letters)
+  expect tab.texts(css("h2")) == ["You sense time's direction at about {bits} bits."]
+  expect tab.has_text(css(".range"), "between {range} bits")
+  expect if calls == "" { not tab.screen().contains("warm") } else { says_warm_up(tab, calls) }
+}
+
+test "results with no threshold say why, and nothing of a warm-up" with test_tabs {
+  set_time_limit(120s)
+  (letters, calls) = each(("FBBBBFBFFFFFFBBFFFBB", 0), ("FFBFFFBBFFBBBBFFFBFFF", 1))
+  expect length(card_of(answers_to(11, letters))) == calls
+  tab = open_results(letters)
+  expect tab.texts(css("h2")) == ["Time's direction got away from you."]
+  expect tab.has_text(
+    css(".finding"),
+    "You missed too many of the clearer clips to say how much evidence you need.",
+  )
+  expect not tab.screen().contains("warm")
 }
 
 // Calls on clips of this much evidence, where + follows it, - goes against it, and 0 is a blank.
