@@ -55,6 +55,8 @@ list of clips take no notice of it. The rule has its limits:
 - **The record** lists your latest 100 finished games, newest first and without practice, and charts
   their thresholds. A row opens that game's results. A game that drops off the list, or was played
   before there was one, still counts toward your best and your count, and so toward the numbering.
+- **Your best** is your lowest threshold. Games that were listed before there were warm-ups follow that
+  rule too, and a best that was saved then is kept unless one of them is now lower.
 - **Your level** is worked out as one game's threshold is, from the calls of the latest five listed games
   that found a threshold, or as many as there are. Practice, warm-ups and blanks never change it.
 - **Progress** compares it with the level of the five such games before, once there are ten. You're

@@ -29,8 +29,8 @@ pub fn Sitting.after(self, answer: Answer) -> Sitting {
 // Each list has its latest last.
 pub type Records {
   pub readonly games: Size = 0,
-  // The lowest threshold so far, in bits.
-  pub readonly best: F64? = none,
+  // The lowest threshold when a game was last added, in bits. The page shows `lowest_threshold`.
+  best: F64? = none,
   // Those on which a clip has been called.
   pub readonly ledges: List<Int> = [],
   pub readonly listed: List<Listed> = [],
@@ -53,6 +53,17 @@ pub type Records {
 pub Records is Json
 
 pub fn Records.new() -> Records { Records {} }
+
+// The player's best. One that was saved before warm-ups were left out may be beaten by a game
+// that's already listed.
+pub fn Records.lowest_threshold(self) -> F64? {
+  var lowest = @best
+  for row in @listed {
+    if row.estimate()?.likeliest.threshold() is some(bits) { lowest = min(bits, lowest else bits) }
+  }
+
+  lowest
+}
 
 // Whether it's too late for a game's call at this place, where the first is at 0. It is if the call
 // has been made, or the game has been finished or given up.
@@ -163,9 +174,8 @@ fn Records.add(edit self, ledge: Int, answers: [Answer], day: Date, is_practice:
 
   if is_practice { return }
   @games += 1
-  row = Listed { number: @games, day, ledge, answers }
-  if row.estimate()?.likeliest.threshold() is some(bits) { @best = min(bits, @best else bits) }
-  @listed.push(row)
+  @listed.push(Listed { number: @games, day, ledge, answers })
+  @best = @lowest_threshold()
   if @listed.size > most_listed { @listed.remove(0) }
 }
 

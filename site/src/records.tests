@@ -47,6 +47,20 @@ test "the latest 100 games are listed, and one that drops off still counts towar
   expect records.games == 101 and records.best.map(rough) == "5.9"
 }
 
+// Before warm-ups were left out, the page might have saved a higher best than its list now gives.
+pub fn with_saved_best(records: Records, bits: F64?) -> Records {
+  Records { ..records, best: bits }
+}
+
+test "a saved best is kept unless a listed game is lower, even once that game drops off the list" {
+  saved = each<F64?>(none, 4.0, 127.0)
+  expected = if saved == 4.0 { "4.0" } else { "5.9" }
+  var records = with_saved_best(hundred_games(), saved)
+  expect records.lowest_threshold().map(rough) == expected
+  add_game(edit records, 13, 1000)
+  expect records.listed[0].number == 2 and records.lowest_threshold().map(rough) == expected
+}
+
 test "the numbering goes on from games that were saved before there was a list" {
   var records = json.decode<Records>(`{"games":3,"best":4.0,"ledges":[11]}`)
   add_game(edit records, 12, 12)

@@ -7,6 +7,7 @@ import ./wording { rough }
 
 pub view Standing(has_button: Bool = true) {
   live current = level_of(session.records.listed)
+  live best = session.records.lowest_threshold()
 
   <section class="card standing" aria-label="Your level">
     <div>
@@ -27,7 +28,7 @@ pub view Standing(has_button: Bool = true) {
         "None yet. It comes from games that find your threshold."
       }
     </p>
-    if session.records.best is some(bits) {
+    if @best is some(bits) {
       <p class="muted best">
         "Your best, after {session.records.games.with_noun("game", "games")}, is {rough(bits)} bits."
       </p>

@@ -1,7 +1,8 @@
 import test_tabs { BrowserTab, css }
 import ./game { answers_to }
 import ./level { level_of }
-import ./records { Listed, Records, add_answers, new_year }
+import ./record_screen { rows_in }
+import ./records { Listed, Records, add_answers, new_year, with_saved_best }
 import ./scorecard { card_of }
 import ./standing { standing_in }
 import ./threshold { noisy_card }
@@ -43,6 +44,19 @@ test "someone who misses four clips and then reads sixteen is told their thresho
   expect tab.texts(css(".scores dd"))[0] == "15 of 20"
   expect tab.texts(css("h2")) == ["You sense time's direction at about 1.7 bits."]
   expect tab.has_text(css(".range"), "between 1.7 and 2.2 bits") and says_warm_up(tab, "4 calls")
+}
+
+test "a game that was listed before this rule follows it too, and so does the best" with test_tabs {
+  var records = Records()
+  add_answers(edit records, 11, answers_to(11, slow_start))
+  tab = open_with(with_saved_best(records, 127.0))
+  tab.click("Your record")
+  expect rows_in(tab) == ["1 Jan 1, 2027 16 19 6.8 bits"]
+  expect standing_in(tab) == [
+    "6.8 bits",
+    "Probably between 3.9 and 19, from 1 game.",
+    "Your best, after 1 game, is 6.8 bits.",
+  ]
 }
 
 // The results of a listed game on ledge 11 that had these calls.
