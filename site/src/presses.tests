@@ -1,7 +1,8 @@
 // Which presses count, whatever they're made with.
 import test_tabs { BrowserTab, becomes_true, css, wait }
 import ./clip { Direction }
-import ./visit { call_every_clip, start_game, wait_for_lead_in }
+import ./records { Records, hundred_games }
+import ./visit { call_every_clip, open_with, saved_in, start_game, wait_for_lead_in }
 
 with test_tabs
 
@@ -21,14 +22,15 @@ fn arrow_for(way: Direction) -> Str {
 
 // This presses whatever is at the spot, as a person does.
 fn put_down(tab: BrowserTab, tool: Tool, way: Direction, spot: Spot) {
-  page = tab.bounding_box(css("html"))
+  top = css(if tab.count(css("dialog")) > 0 { "dialog" } else { "html" })
+  page = tab.bounding_box(top)
   match tool {
     :arrow => tab.key_down(arrow_for(way))
     :mouse => {
-      tab.point_at(css("html"), spot.x - page.x, spot.y - page.y)
+      tab.point_at(top, spot.x - page.x, spot.y - page.y)
       tab.pointer_down()
     }
-    :finger => tab.finger_down(css("html"), spot.x - page.x, spot.y - page.y)
+    :finger => tab.finger_down(top, spot.x - page.x, spot.y - page.y)
   }
 }
 
@@ -145,4 +147,32 @@ test "a double tap on See your results leaves them showing, though Play again ap
   put_down(tab, :finger, :forward, second)
   lift(tab, :finger, :forward)
   expect tab.is_visible("Clip 1 of 20")
+}
+
+fn press_once(tab: BrowserTab, tool: Tool, spot: Spot) {
+  put_down(tab, tool, :forward, spot)
+  lift(tab, tool, :forward)
+}
+
+// The record, scrolled to its end in a window of this size.
+fn open_end_of(records: Records, width: Int, height: Int) -> BrowserTab {
+  tab = open_with(records)
+  tab.resize(width, height)
+  tab.click("Your record")
+  tab.scroll_by(css("h2"), 0.0, 9000.0)
+  wait(1s)
+  tab
+}
+
+test "on a phone held sideways, a double tap on Erase my record leaves the question open" {
+  set_time_limit(120s)
+  tab = open_end_of(hundred_games(), 667, 375)
+  corner = spot_on(tab, "Erase my record", across: 0.04, down: 0.1)
+  press_once(tab, :finger, corner)
+  wait(200ms)
+  press_once(tab, :finger, Spot { ..corner, y: spot_on(tab, "Erase", down: 0.9).y })
+  expect saved_in(tab).listed.size == 100 and tab.is_visible("Erase your record?")
+  wait(1s)
+  tab.tap("Erase")
+  expect saved_in(tab).listed.is_empty()
 }

@@ -37,6 +37,11 @@ pub fn open_with(records: Records, address: Str = "/") -> BrowserTab {
   tab
 }
 
+// What the browser has really saved, whatever the tab shows.
+pub fn saved_in(tab: BrowserTab) -> Records {
+  json.decode<Records>(tab.stored(:local, "records") else "\{}")
+}
+
 // A ledge whose first clip runs this way.
 pub fn ledge_opening(direction: Direction) -> Int {
   var ledge = 0
