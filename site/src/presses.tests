@@ -1,6 +1,8 @@
 // Which presses count, whatever they're made with.
-import test_tabs { BrowserTab, becomes_true, css, wait }
+import json
+import test_tabs { BoundingBox, BrowserTab, becomes_true, css, wait }
 import ./clip { Direction }
+import ./level { records_at }
 import ./records { Records, hundred_games }
 import ./visit { call_every_clip, open_with, saved_in, start_game, wait_for_lead_in }
 
@@ -175,4 +177,60 @@ test "on a phone held sideways, a double tap on Erase my record leaves the quest
   wait(1s)
   tab.tap("Erase")
   expect saved_in(tab).listed.is_empty()
+}
+
+// The points of a grid that are less than 100 pixels from this one, and on one of these buttons.
+fn slips_onto(buttons: [BoundingBox], from: Spot) -> List<Spot> {
+  steps = [-75.0, -50.0, -25.0, 0.0, 25.0, 50.0, 75.0]
+  steps
+    .flat_map(x => steps.map(y => Spot { x: from.x + x, y: from.y + y }))
+    .filter(spot => (spot.x - from.x).hypot(spot.y - from.y) < 100.0)
+    .filter(spot => buttons.any(it => it.overlaps(BoundingBox {
+      x: spot.x,
+      y: spot.y,
+      width: 1.0,
+      height: 1.0,
+    })))
+}
+
+test "wherever the second half of a double press lands, the question about erasing stays open" {
+  set_time_limit(300s)
+  (width, height) = each((568, 320), (640, 360), (667, 375), (390, 800))
+  tool = each(Tool.mouse, Tool.finger)
+
+  // A record from before there was a list is short, which puts the button in mid-screen.
+  records = if width < height {
+    json.decode<Records>(`{"games":3,"best":4.0}`)
+  } else {
+    records_at([6, 12])
+  }
+
+  tab = open_end_of(records, width, height)
+  first = spot_on(tab, "Erase my record", across: 0.1, down: 0.2)
+  tab.press_in("Erase my record", "enter")
+  slips = slips_onto(tab.bounding_boxes(css("dialog button")), first)
+  expect not slips.is_empty()
+  for second in slips {
+    tab.press("escape")
+    wait(600ms)
+    press_twice(tab, tool, first, second)
+    expect saved_in(tab) == records and tab.is_visible("Erase your record?")
+  }
+}
+
+test "a double tap on Cancel doesn't ask about erasing again" {
+  set_time_limit(120s)
+  tab = open_end_of(records_at([6, 12]), 667, 375)
+  second = spot_on(tab, "Erase my record", across: 0.04, down: 0.2)
+  tab.tap("Erase my record")
+  wait(1s)
+  press_twice(tab, :finger, spot_on(tab, "Cancel", across: 0.9, down: 0.9), second)
+  expect tab.count(css("dialog")) == 0
+}
+
+test "keys answer the question about erasing at once" {
+  tab = open_end_of(records_at([6]), 667, 375)
+  tab.tap("Erase my record")
+  tab.press_in("Erase", each("enter", "space"))
+  expect saved_in(tab).games == 0
 }
