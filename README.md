@@ -170,6 +170,7 @@ Three gaps apply to many of the rules:
 |-|-|-|
 | A clip is called only by a press made once it has begun. | Nothing. | That an arrow, the mouse or a finger that went down earlier doesn't call it, and that a fresh press does. |
 | A double tap or double click on a call leaves its verdict showing, and one on See your results leaves those. | Nothing. | That it does, for calls at six sizes of window. The second press is dropped if it's within half a second and 100 pixels of the first. Keys always go on at once. |
+| A double tap or double click on Erase my record leaves the question open. | Nothing. | That the second press is dropped in the same way, wherever it lands on the question's buttons, at four sizes of window. A third, more than half a second after the first, is a new press. |
 
 ### The record
 
@@ -180,7 +181,7 @@ Three gaps apply to many of the rules:
 | The record lists your latest 100 games. | A game is added with the next number and just its own answers. The others stay, except that the oldest goes once there are 100. | That the page shows them newest first, with the right dates, figures and chart, that the best is the lowest threshold, and that looking changes nothing. |
 | Your level is from five games' calls, and never from blanks. | Of the games that qualify, it takes the last five, or all if there are fewer. It's worked out as one game's threshold is, from just their calls on clips with evidence, after their warm-ups. | That the games that qualify are the listed ones that found a threshold, and the figures themselves. |
 | You're keener or duller only if the ranges are apart. | A change is reported only if one range ends below the start of the other, and in the right direction. | That it's reported when they are, which games are compared, and that it waits for ten with a threshold. |
-| Erasing asks first. | Erase my record goes ahead only after a yes, though [a double tap that slips can give that yes](REVIEWS.md). It clears the list, the best and the count, and leaves the ledges and the unfinished game as they were. | That the page then shows none of them, and numbers the next game 1. |
+| Erasing asks first. | Erase my record goes ahead only after a yes. It clears the list, the best and the count, and leaves the ledges and the unfinished game as they were. | That the page then shows none of them, and numbers the next game 1. |
 | A continued or reopened game is the one that you played. | Each call adds just its own answer to those that are kept. | That replaying those answers gives the same clips, scores and threshold. |
 
 ### Hints that the evidence doesn't count

@@ -35,6 +35,7 @@ body {
 
 h1, h2 { font-family: var(--font-heading); font-weight: 500; line-height: 1.1 }
 h2, h3, p { margin: 0 }
+.contents { display: contents }
 
 /* The picture is on the left, and the words are beside it. */
 .layout {

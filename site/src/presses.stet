@@ -1,4 +1,5 @@
 // Tells a click that was meant for a button from one that merely landed on it.
+import browser
 import ./session
 
 // Whether a clip could be called when the mouse or a finger last went down.
@@ -22,6 +23,34 @@ pub fn accept(click: PointerEvent) -> Bool {
   if @last_accepted is some(last) and is_double_press(last, click) { return false }
   @last_accepted = click
   true
+}
+
+// For buttons whose handlers aren't ours, so can't call `accept`. A press that it turns down
+// neither clicks one of them nor gives it the focus.
+pub view Accepted(children: view()) {
+  var is_dropped = false
+
+  // A tap sends a mousedown too, just before its click.
+  fn judge(press: PointerEvent) {
+    @is_dropped = not accept(press)
+    if @is_dropped { press.prevent_default() }
+  }
+
+  fn intercept(click: browser.PointerEvent) {
+    is_by_pointer = click.detail > 0
+    if @is_dropped and is_by_pointer {
+      click.prevent_default()
+      click.stop_propagation()
+    }
+  }
+
+  <div
+    class="contents"
+    on.mousedown={judge(event)}
+    on.mount={element.on_click(click => intercept(click), capture: true)}
+  >
+    children()
+  </div>
 }
 
 fn is_double_press(first: PointerEvent, second: PointerEvent) -> Bool {

@@ -215,6 +215,7 @@ test "wherever the second half of a double press lands, the question about erasi
     wait(600ms)
     press_twice(tab, tool, first, second)
     expect saved_in(tab) == records and tab.is_visible("Erase your record?")
+    expect not tab.is_focused("Erase")
   }
 }
 
@@ -228,9 +229,11 @@ test "a double tap on Cancel doesn't ask about erasing again" {
   expect tab.count(css("dialog")) == 0
 }
 
-test "keys answer the question about erasing at once" {
+test "keys answer the question about erasing at once, even after a tap that was dropped" {
   tab = open_end_of(records_at([6]), 667, 375)
-  tab.tap("Erase my record")
+  press_once(tab, :finger, spot_on(tab, "Erase my record", across: 0.1))
+  press_once(tab, :finger, spot_on(tab, "Erase"))
+  expect saved_in(tab).games == 1
   tab.press_in("Erase", each("enter", "space"))
   expect saved_in(tab).games == 0
 }

@@ -62,7 +62,7 @@ pub view RecordScreen() {
         </button>
       }
     </div>
-    <dialog.ConfirmDialog/>
+    <presses.Accepted><dialog.ConfirmDialog/></presses.Accepted>
   </main>
 }
 
