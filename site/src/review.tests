@@ -1,9 +1,10 @@
-import test_tabs { BoundingBox, css, wait }
+import test_tabs { BoundingBox, BrowserTab, css, wait }
 import ./bed
 import ./camera
 import ./game { Game, peek }
 import ./take { tumble }
-import ./visit { ledge_opening, start_game }
+import ./history { is_inside }
+import ./visit { ledge_opening, load_game, open_quick_tab, start_game }
 import ./motion
 
 test "the graph steps up and down with the evidence" {
@@ -98,4 +99,32 @@ test "at any size, nothing covers a review's picture, and the way that it's runn
     label = tab.bounding_box(css(".running"))
     expect label.y >= 0.0 and label.y + label.height <= F64(height)
   }
+}
+
+fn open_phone(width: Int, height: Int) -> BrowserTab {
+  tab = open_quick_tab()
+  tab.add_touch_screen()
+  tab.resize(width, height)
+  tab
+}
+
+// Whichever of the picture, the verdict's headline and the button that goes on isn't wholly in the
+// window, or is overlapped by something else.
+fn out_of_sight(tab: BrowserTab, width: Int, height: Int) -> List<Text> {
+  window = BoundingBox { x: 0.0, y: 0.0, width: F64(width), height: F64(height) }
+  parts: List<Text> = ["canvas", ".verdict h2", ".turn > button"]
+  parts.filter(part => {
+    box = tab.bounding_box(css(part))
+    others = tab.bounding_boxes(css(".page :is(h2, p, dl, button, canvas):not({part})"))
+    not is_inside(box, window) or others.any(other => other.overlaps(box))
+  })
+}
+
+test "on a short phone, a review plays in view, with its verdict and Next clip" with test_tabs {
+  tab = open_phone(375, 629)
+  load_game(tab, 11)
+  tab.tap("Backward")
+  wait(1s)
+  expect tab.is_visible("Right.") and tab.is_visible("Next clip")
+  expect out_of_sight(tab, 375, 629) == []
 }
