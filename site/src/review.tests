@@ -1,10 +1,10 @@
 import test_tabs { BoundingBox, BrowserTab, css, wait }
 import ./bed
 import ./camera
-import ./game { Game, peek }
+import ./game { Game, calls_in, peek }
 import ./take { tumble }
 import ./history { is_inside }
-import ./visit { ledge_opening, load_game, open_quick_tab, start_game }
+import ./visit { ledge_opening, load_game, open_quick_tab, start_game, wait_for_lead_in }
 import ./motion
 
 test "the graph steps up and down with the evidence" {
@@ -121,10 +121,47 @@ fn out_of_sight(tab: BrowserTab, width: Int, height: Int) -> List<Text> {
 }
 
 test "on a short phone, a review plays in view, with its verdict and Next clip" with test_tabs {
-  tab = open_phone(375, 629)
+  set_time_limit(120s)
+  (width, height) = each((375, 629), (375, 553), (360, 560), (320, 568))
+  tab = open_phone(width, height)
   load_game(tab, 11)
   tab.tap("Backward")
   wait(1s)
   expect tab.is_visible("Right.") and tab.is_visible("Next clip")
-  expect out_of_sight(tab, 375, 629) == []
+  expect out_of_sight(tab, width, height) == []
+}
+
+// These calls meet every kind of verdict, and end on the longest. The page has the most to show in
+// a practice game that can't be saved, and each call is tapped with the page scrolled down a
+// little.
+test "on any upright phone, every call leaves its picture, its verdict and the way on in view"
+    with test_tabs {
+  set_time_limit(300s)
+  (width, height, is_practice) = each(
+    (375, 629, false),
+    (375, 553, true),
+    (360, 560, true),
+    (320, 568, true),
+    (390, 664, true),
+    (430, 739, true),
+  )
+  tab = open_phone(width, height)
+  load_game(tab, 11)
+  if is_practice {
+    tab.tap("Backward")
+    load_game(tab, 11)
+    tab.set_storage_full(true)
+  }
+
+  var headlines = Set<Text>()
+  for call in calls_in("BBFBBFBFBFFBFBFFBFBFF") {
+    tab.scroll_by(css(".calls"), 0.0, 150.0)
+    tab.tap(call.label)
+    expect out_of_sight(tab, width, height) == []
+    headlines.add(tab.texts(css(".verdict h2"))[0])
+    tab.press("n")
+    wait_for_lead_in()
+  }
+
+  expect headlines.size == 5 and tab.is_visible("Play again")
 }
