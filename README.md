@@ -138,6 +138,7 @@ Three gaps apply to many of the rules:
 | A grain has a streak just while it's in the air. | Streaks are made for just the grains whose hops are under way, and each is centered on its grain. The first screen's waterfall paints none. | When a hop is under way, that each frame gets its own streaks, and their length, color and fading, before a call, in a review and from the record. How a collapse looks was judged only by eye. |
 | A streak never hides a grain. | In each frame, every streak is painted before any grain's face. | That the faces show in their places and colors among streaks, and that a review's arrows are drawn over them. |
 | Chevrons mark where the current runs. | Nothing. | That they point downstream in just the gaps where the current adds to a hop's evidence. They're drawn only in the pool, and grains can hide them. |
+| After a call on an upright phone, the whole picture, the verdict's headline and the button that goes on are in view. The rest may need a scroll. | Nothing. | That they are for every kind of verdict, at six sizes down to 375 by 553 and 320 by 568, in practice too, at the browser's usual size of text. |
 | A small screen hides nothing of a review's picture, the list of clips or the record. | Nothing. | That nothing overlaps the picture, and that the record's chart and each list's headings and columns are in view, in windows from 320 pixels wide. |
 
 ### Evidence and scoring

@@ -313,3 +313,15 @@ dialog.help { width: min(100vw - 1rem, 40rem); max-width: none }
 @media (max-width: 56rem) and (orientation: landscape) {
   .layout { grid-template-columns: minmax(0, 1fr) 19rem }
 }
+
+/* An upright phone has to show a review's picture, the verdict's headline and the way on together.
+   So the button is beside the headline, and all that can wait for a scroll is below them. */
+@media (max-width: 56rem) and (orientation: portrait) {
+  .layout .stage figcaption { padding-bottom: 0.6rem; font-size: 0.8rem; line-height: 1.3 }
+  .panel:has(.verdict) > :not(.turn) { order: 1 }
+  .page .turn:has(.verdict) { display: grid; grid-template: auto auto auto / 1fr 7.25rem; gap: 0.6rem; padding-top: 0.75rem }
+  .verdict { grid-area: 1 / 1 / -1 / -1; grid-template: subgrid / subgrid; gap: inherit }
+  .verdict h2 { align-self: center; font-size: clamp(1.15rem, 5.6vw, 1.45rem) }
+  .verdict > :not(h2) { grid-column: 1 / -1 }
+  .turn > .verdict + button { grid-area: 1 / 2; margin-block: auto; padding-inline: 0.5rem; line-height: 1.1; white-space: normal }
+}

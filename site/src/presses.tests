@@ -117,7 +117,9 @@ test "at any size, a double tap or a double click on either call leaves its verd
       first = spot_on(tab, way.label, across: 0.3, down: 0.6)
       press_twice(tab, tool, first, spot_on(tab, way.label, across: 0.6, down: 0.95))
       expect tab.count(css(".verdict")) == 1
-      box = tab.bounding_box(css(".verdict"))
+
+      // On a short upright phone, all but the headline may need a scroll.
+      box = tab.bounding_box(css(if width == 320 { ".verdict h2" } else { ".verdict" }))
       expect box.y >= 0.0 and box.y + box.height <= F64(height)
       tab.press("n")
       wait_for_lead_in()
@@ -133,15 +135,14 @@ test "N and Enter go on at once after a call is tapped" {
   expect tab.is_visible("Clip 2 of 20")
 }
 
-test "a double tap on See your results leaves them showing, though Play again appears under it" {
+test "a double tap on See your results leaves them showing, though it slips onto Play again" {
   set_time_limit(180s)
   tab = start_game(11)
   _ = call_every_clip(tab, 11, 6)
-  tab.resize(390, 800)
-  tab.scroll_by(css("canvas"), 0.0, spot_on(tab, "See your results").y - 410.0)
+  tab.resize(360, 800)
   wait(1s)
-  first = spot_on(tab, "See your results", across: 0.1)
-  second = Spot { ..first, x: first.x + 30.0 }
+  first = spot_on(tab, "See your results", across: 0.05)
+  second = Spot { ..first, x: first.x - 95.0 }
   press_twice(tab, :finger, first, second)
   expect tab.count(css(".finding")) == 1
 

@@ -99,6 +99,9 @@ pub fn call(direction: Direction) {
   @current = called
   update_seal()
   projector.play_from_start()
+
+  // An upright phone has the picture above the calls, and may have been scrolled to reach them.
+  if Window.matches_media("(orientation: portrait)") { scroll_to_top() }
 }
 
 // Returns the game with this answer in it, or none if the call was refused.
