@@ -15,7 +15,7 @@ with test_tabs
 
 pub fn offers_continue(tab: BrowserTab) -> Bool { tab.screen().contains("Continue") }
 
-fn is_warned(tab: BrowserTab) -> Bool {
+pub fn is_warned(tab: BrowserTab) -> Bool {
   tab.has_text(css(".turn"), "Calling this clip gives up your unfinished game for good.")
 }
 
@@ -215,7 +215,7 @@ test "a tab that hasn't heard of an unfinished game warns before it gives that u
   expect tab.count(css(".dot")) == 1
 }
 
-const cannot_save = "This browser can't save. Nothing new will be kept."
+pub const cannot_save = "This browser can't save. Nothing new will be kept."
 
 test "a browser that can't save says so, and a whole game can still be played" {
   set_time_limit(180s)
