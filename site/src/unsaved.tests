@@ -1,12 +1,14 @@
 // What a tab does after the browser has failed to save for it.
 import test_tabs { BrowserTab, css, wait }
+import ./game { played }
 import ./level { records_at }
 import ./record_screen { rows_in }
+import ./records { add_game, new_year }
 import ./session { says_practice }
 import ./visit {
   continue_at, load_game, make_calls, open_with, saved_in, start_game, wait_for_lead_in,
 }
-import ./welcome { cannot_save, is_warned }
+import ./welcome { cannot_save, change_unheard, is_warned, offers_continue }
 
 with test_tabs
 
@@ -60,4 +62,122 @@ test "a tab that once couldn't save keeps its next game, and remembers the ledge
   tab.reload()
   tab.click("Your record")
   expect rows_in(tab) == ["1 Jan 1, 2027 16 20 5.9 bits"]
+}
+
+// What another tab does once there's room. The tab that lost a call doesn't hear of `finishes`.
+type Meanwhile = nothing | begins | erases | finishes
+
+// This tab continued a game on ledge 12, lost its last call but one, and then finished it. One game
+// was listed before that, and `meanwhile` came just before the last call or, if unheard, just
+// after.
+fn tab_that_lost_a_call(meanwhile: Meanwhile) -> BrowserTab {
+  var records = records_at([6])
+  answers = played(12, 12).answers()
+  var seen = records.begin(12, answers[0])
+  for answer in answers[1..answers.size - 2] {
+    expect records.go_on(seen, answer, new_year)
+    seen = seen.after(answer)
+  }
+
+  tab = open_with(records)
+  tab.store(:local, "records-seal", "true")
+  continue_at(tab, 19)
+  tab.set_storage_full(true)
+  make_calls(tab, "F")
+  tab.set_storage_full(meanwhile == :nothing or meanwhile == :finishes)
+  if meanwhile == :begins { start_game(13).click("Forward") }
+  if meanwhile == :erases {
+    other = open_with(records)
+    click_slowly(other, ["Your record", "Erase my record", "Erase"])
+  }
+
+  make_calls(tab, "F")
+  expect tab.is_visible("Play again") and tab.is_visible(cannot_save)
+  tab.set_storage_full(false)
+  if meanwhile == :finishes {
+    change_unheard(tab, (edit saved) => add_game(edit saved, 13, 20))
+  }
+
+  tab
+}
+
+const cannot_erase = "This browser couldn't erase your record."
+
+test "whatever other tabs have done, the record is shown as erased just when it is" {
+  set_time_limit(180s)
+  meanwhile = each(Meanwhile.nothing, Meanwhile.begins, Meanwhile.finishes)
+  tab = tab_that_lost_a_call(meanwhile)
+  click_slowly(tab, ["Your record"])
+
+  // Room is made before the first try, or only after.
+  for left in reverse 0..each(1, 2) {
+    is_full = left > 0
+    tab.set_storage_full(is_full)
+    click_slowly(tab, ["Erase my record", "Erase"])
+    expect saved_in(tab).listed.is_empty() == not is_full
+    expect rows_in(tab).is_empty() == not is_full
+    expect tab.is_visible(cannot_erase) == is_full and tab.is_visible(cannot_save) == is_full
+  }
+
+  // The game that lost a call is never offered, and another tab's still is.
+  tab.reload()
+  expect offers_continue(tab) == (meanwhile == :begins)
+  if meanwhile == :begins { continue_at(tab, 2) }
+}
+
+test "whatever other tabs have done, the next game is kept once there's room, and undoes nothing" {
+  set_time_limit(180s)
+  meanwhile = each(Meanwhile.all)
+  tab = tab_that_lost_a_call(meanwhile)
+  tab.click("Play again")
+  wait_for_lead_in()
+  expect is_warned(tab) == (meanwhile == :begins)
+
+  // Room is made before its first call, or only after.
+  calls = each(1, 2)
+  for left in reverse 0..calls {
+    tab.set_storage_full(left > 0)
+    make_calls(tab, "F")
+    expect tab.is_visible(cannot_save) == (left > 0)
+  }
+
+  // The game that lost a call is saved too, unless another tab saved first.
+  expected: List<Int> = match meanwhile {
+    :nothing => [11, 12]
+    :begins => [11]
+    :erases => []
+    :finishes => [11, 13]
+  }
+
+  expect saved_in(tab).listed.map(game => game.ledge) == expected
+  tab.reload()
+  continue_at(tab, calls + 1)
+}
+
+test "a record that couldn't be erased is still shown, and no later save erases it" {
+  set_time_limit(120s)
+  tab = open_with(records_at([6]))
+  tab.resize(375, 553)
+  tab.set_storage_full(true)
+  click_slowly(tab, ["Your record", "Erase my record", "Erase"])
+  expect rows_in(tab).size == 1
+  notice = tab.bounding_box(css("p", text: cannot_erase))
+  expect notice.y >= 0.0 and notice.y + notice.height <= 553.0
+
+  tab.set_storage_full(false)
+  click_slowly(tab, ["Back", "Start", "Forward"])
+  expect saved_in(tab).listed.size == 1 and not tab.is_visible(cannot_save)
+}
+
+test "a tab that loses a call of another's game, after one of its own, stops that game too" {
+  set_time_limit(120s)
+  tab = tab_that_lost_a_call(:begins)
+  click_slowly(tab, ["Play again", "Go back"])
+  wait(1s)
+  continue_at(tab, 2)
+  tab.set_storage_full(true)
+  tab.click("Forward")
+  expect tab.count(css(".verdict")) == 1
+  tab.reload()
+  expect not offers_continue(tab)
 }

@@ -170,7 +170,7 @@ test "a stopped tab gives the same reason after the other game has ended, and an
 }
 
 // Changes what's saved as another tab would, while this one is asleep and hears nothing.
-fn change_unheard(tab: BrowserTab, change: fn(edit Records)) {
+pub fn change_unheard(tab: BrowserTab, change: fn(edit Records)) {
   var records = json.decode<Records>(tab.stored(:local, "records") else "\{}")
   change(edit records)
   tab.store(:local, "records", json.encode(records), is_heard: false)
