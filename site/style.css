@@ -243,6 +243,7 @@ button.large { min-height: 3rem; font-size: 1.05rem }
 .comparison strong { color: var(--foreground); font-weight: 600 }
 .record .panel { grid-template-columns: minmax(0, 1fr) }
 .record .erase { justify-self: end; color: var(--muted-foreground) }
+.not-erased { color: #ff8a80; text-align: end }
 .record .empty { display: grid; place-content: center; min-height: 8.6rem; color: var(--muted-foreground); text-align: center }
 .record .listing { container: games / inline-size; padding: 0.5rem 0.75rem }
 .record .games { max-height: min(37.5rem, 80dvh); margin: 0 }

@@ -10,6 +10,7 @@ import ./trend { Trend }
 import ./wording { rough }
 
 pub view RecordScreen() {
+  var could_not_erase = false
   live listed = session.records.listed
 
   action ask_to_erase() {
@@ -23,7 +24,7 @@ pub view RecordScreen() {
       accept: "Erase",
       is_destructive: true,
     ) {
-      session.erase_record()
+      @could_not_erase = not session.erase_record()
     }
   }
 
@@ -57,6 +58,9 @@ pub view RecordScreen() {
         <section class="card listing"><GameList listed={@listed}/></section>
       }
       if session.records.games > 0 {
+        if @could_not_erase {
+          <p class="not-erased" role="alert">"This browser couldn't erase your record."</p>
+        }
         <button class="ghost erase" on.click={if presses.accept(event) { ask_to_erase() }}>
           <Icon name={icons.trash_2}/>"Erase my record"
         </button>

@@ -150,6 +150,13 @@ pub fn Records.erase(edit self) {
   (@games, @best, @listed) = (0, none, [])
 }
 
+// Notes the ledges of games that were never saved, so that they're practice all the same.
+pub fn Records.remember(edit self, ledges: [Int]) {
+  claim identical(self, Records { ..old self, ledges: @ledges })
+
+  for ledge in ledges { _ = @note_ledge(ledge) }
+}
+
 pub type Stop = gone_on | given_up | call_lost
 
 // Why a tab that has seen a game as far as this can make no more calls, if it can't.

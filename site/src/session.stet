@@ -3,6 +3,7 @@ import locale
 import router
 import storage
 import ./clip { Direction }
+import ./draft { Draft }
 import ./game { Game }
 import ./projector
 import ./records { Listed, Records, Sitting, Stop }
@@ -19,19 +20,25 @@ pub var shows_record = false
 pub data Reopened { listed: Listed, game: Game }
 pub var reopened: Reopened? = none
 
-live saved = storage.slot("records", Records(), shows_notice: false)
-pub live records = @saved.value
+// A slot whose save has failed keeps the unsaved value, and stops hearing other tabs. So one slot
+// only reads, and always has what the browser holds, and another only writes.
+const records_key = "records"
+live saved = storage.slot(records_key, Records(), shows_notice: false)
+live writer = storage.slot(records_key, Records(), shows_notice: false)
+
+// This is none unless the tab's last call is still unsaved.
+var draft: Draft? = none
+pub live records = @draft?.over(@saved.value) else @saved.value
 
 // If a call can't be saved, the saved game mustn't go on, or that clip would be called again. Even
 // a full browser can remove a key, so this one is there only while the saved game has every call.
 const seal_key = "records-seal"
 live seal = storage.slot(seal_key, false)
 
-// A tab that couldn't save its last call still has that in its own copy of the records.
-var has_unsaved_call = false
-live has_every_call = @seal.value or @has_unsaved_call
+// A tab that couldn't save a call of the game that it's playing still has that in its draft.
+live has_every_call = @seal.value or @draft?.is_mid_game() == true
 
-pub live cannot_save = @saved.has_failed or @has_unsaved_call
+pub live cannot_save = @writer.has_failed or @draft is not none
 pub live unfinished = if @has_every_call { @records.unfinished } else { none }
 
 // The current game, as this tab last saved it. This is none until its first call.
@@ -97,7 +104,6 @@ pub fn call(direction: Direction) {
   answer = called.answer else panic("a call gives an answer")
   @sitting = keep(called.ledge, answer) else return
   @current = called
-  update_seal()
   projector.play_from_start()
 
   // An upright phone has the picture above the calls, and may have been scrolled to reach them.
@@ -106,17 +112,38 @@ pub fn call(direction: Direction) {
 
 // Returns the game with this answer in it, or none if the call was refused.
 fn keep(ledge: Int, answer: Answer) -> Sitting? {
-  seen = @sitting else return @saved.change(it => it.begin(ledge, answer))
-  today = locale.local_date(Clock.now()) else panic("the browser knows its own time zone")
-  if @saved.change(it => it.go_on(seen, answer, today)) { seen.after(answer) } else { none }
+  var changed = copy @records
+  if @sitting is some(seen) {
+    today = locale.local_date(Clock.now()) else panic("the browser knows its own time zone")
+    if not changed.go_on(seen, answer, today) { return none }
+    save_call(changed)
+    seen.after(answer)
+  } else {
+    begun = changed.begin(ledge, answer)
+    save_call(changed)
+    begun
+  }
 }
 
-// Only the first call that's lost breaks the seal. By the next, it may be on another tab's game.
-fn update_seal() {
-  is_saved = not @saved.has_failed and Storage.set(:local, seal_key, "true")
-  if not is_saved and not @has_unsaved_call { _ = Storage.set(:local, seal_key, none) }
-  @has_unsaved_call = not is_saved
+fn save_call(changed: Records) {
+  // The seal is left alone too, since it may be on another tab's game by now.
+  if edit @draft is some(own) and own.is_stranded(@saved.value) {
+    own.records = changed
+    return
+  }
+
+  is_saved = save(changed) and Storage.set(:local, seal_key, "true")
+  if not is_saved { _ = Storage.set(:local, seal_key, none) }
+  @draft = if is_saved { none } else { Draft { base: @saved.value, records: changed } }
   @seal.read_again()
+}
+
+// Returns whether the browser now holds these records.
+fn save(changed: Records) -> Bool {
+  @writer.read_again()
+  @writer.set(changed)
+  @saved.read_again()
+  @saved.value == changed
 }
 
 // Goes back to the first screen.
@@ -166,12 +193,15 @@ fn replayed(ledge: Int, answers: [Answer]) -> Game {
   game
 }
 
-pub fn erase_record() {
+// Returns false, and changes nothing, if the browser won't save the erased record.
+pub fn erase_record() -> Bool {
   reopen.stop()
-  @saved.change(it => it.erase())
-
-  // Erasing makes room, so this may have saved a call that couldn't be saved before.
-  if @has_unsaved_call { update_seal() }
+  catch_up()
+  var erased = copy @records
+  erased.erase()
+  if not save(erased) { return false }
+  @draft = none
+  true
 }
 
 pub fn close_record() {
