@@ -262,3 +262,20 @@ test "a game that's being played in another tab outlasts erasing, and can still 
   continue_at(tab, 3)
   expect not says_practice(tab)
 }
+
+const question = "Erase your record?"
+
+test "asking about erasing stops a game from opening, and the question doesn't come back unasked" {
+  set_time_limit(120s)
+  tab = open_with(records_at([6]))
+  for step in ["Your record", "Open game 1", "Erase my record"] { tab.click(step) }
+
+  wait(20s)
+  expect tab.is_visible(question) and tab.count(css(".record")) == 1
+  tab.click("Cancel")
+  wait(1s)
+  tab.click("Open game 1")
+  wait_for_replay()
+  tab.click("Back")
+  expect rows_in(tab).size == 1 and not tab.is_visible(question)
+}
