@@ -1,3 +1,4 @@
+import random
 import test_tabs { BrowserTab, css, wait }
 import ./history { is_inside }
 import ./level { records_at }
@@ -5,8 +6,8 @@ import ./records { Records, hundred_games }
 import ./session { says_practice }
 import ./standing { no_level, standing_in }
 import ./visit {
-  continue_at, wait_for_lead_in, finish_game, load_game, open_quick_tab, open_with, start_game,
-  wait_for_replay,
+  continue_at, wait_for_lead_in, finish_game, load_game, open_quick_tab, open_with, saved_in,
+  start_game, wait_for_replay,
 }
 
 with test_tabs
@@ -278,4 +279,41 @@ test "asking about erasing stops a game from opening, and the question doesn't c
   wait_for_replay()
   tab.click("Back")
   expect rows_in(tab).size == 1 and not tab.is_visible(question)
+}
+
+// Where a player is. A game is `opening` until they've waited for it.
+type Place = first_screen | record | opening | asking | results
+
+// What can be pressed there, and where that leads. "" is a wait.
+fn moves_from(place: Place) -> List<(Text, Place)> {
+  match place {
+    :first_screen => [("Your record", :record), ("", :first_screen)]
+    :record => [("Open game 1", :opening), ("Erase my record", :asking), ("Back", :first_screen)]
+    :opening => [
+      ("Open game 2", :opening),
+      ("Erase my record", :asking),
+      ("Back", :first_screen),
+      ("", :results),
+    ]
+    :asking => [("Cancel", :record), ("", :asking)]
+    :results => [("Back", :record), ("Your record", :record)]
+  }
+}
+
+test "however a player gets about, the question about erasing shows just from asking to answering" {
+  set_time_limit(180s)
+  tab = open_with(records_at([6, 12]))
+  var place = Place.first_screen, rng = random.new(each(0..3))
+  for _ in 0..50 {
+    moves = moves_from(place)
+    (target, next) = moves[rng.below(moves.size)]
+    if target == "" { wait_for_replay() } else { tab.press_in(target, "enter") }
+
+    place = next
+    expect tab.is_visible(question) == (place == :asking)
+    expect (tab.count(css(".record")) == 1) == (place is :record | :opening | :asking)
+    expect (tab.count(css(".history")) == 1) == (place == :results)
+  }
+
+  expect saved_in(tab).games == 2
 }
