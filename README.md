@@ -64,8 +64,9 @@ list of clips take no notice of it. The rule has its limits:
 - **An unfinished game** is kept from its first call, and Continue goes on from the first clip that
   you haven't called. Only one is kept. The first call of another gives it up for good, after a warning.
 - **A call is final.** A tab whose game has gone on elsewhere, or been given up, takes no more calls.
-- **Erase my record** asks first. It keeps the remembered ledges and any unfinished game. If the browser
-  won't erase the record, the page says so, and goes on showing it.
+- **Erase my record** asks first, and asking stops any listed game that's still opening. It keeps the
+  remembered ledges and any unfinished game. If the browser won't erase the record, the page says so,
+  and goes on showing it.
 - **If the browser can't save,** the page says so, and you can still play a whole game. Once there's
   room, that tab's next call saves all that it couldn't. But if another tab has saved first, a game that
   lost a call stays unsaved, and isn't listed. The tab's next game is kept like any other, and its first
@@ -185,7 +186,7 @@ Three gaps apply to many of the rules:
 | The record lists your latest 100 games. | A game is added with the next number and just its own answers. The others stay, except that the oldest goes once there are 100. | That the page shows them newest first, with the right dates, figures and chart, that the best is the lowest threshold, and that looking changes nothing. |
 | Your level is from five games' calls, and never from blanks. | Of the games that qualify, it takes the last five, or all if there are fewer. It's worked out as one game's threshold is, from just their calls on clips with evidence, after their warm-ups. | That the games that qualify are the listed ones that found a threshold, and the figures themselves. |
 | You're keener or duller only if the ranges are apart. | A change is reported only if one range ends below the start of the other, and in the right direction. | That it's reported when they are, which games are compared, and that it waits for ten with a threshold. |
-| Erasing asks first. | Erase my record goes ahead only after a yes. It clears the list, the best and the count, and leaves the ledges and the unfinished game as they were. | That the page then shows none of them, and numbers the next game 1. |
+| Erasing asks first. | Erase my record goes ahead only after a yes. It clears the list, the best and the count, and leaves the ledges and the unfinished game as they were. | That the question shows from when it's asked until it's answered, and at no other time. That the page then shows none of what was erased, and numbers the next game 1. |
 | The record is shown as erased only if it is. | Nothing. | That the page and the browser's storage agree after erasing, with storage full or not, in a tab that has lost a call and whatever another has done since. That no later save carries out an erasure that failed. |
 | A tab that couldn't save keeps its next game, and undoes nothing that another tab saved. | If another has saved meanwhile, then once its own game is over it goes by the other's list, count and unfinished game. | That it saves nothing until then, that the next game is saved once there's room, and that the lost game's ledge is remembered. |
 | A continued or reopened game is the one that you played. | Each call adds just its own answer to those that are kept. | That replaying those answers gives the same clips, scores and threshold. |

@@ -40,6 +40,7 @@ view Page() {
         some(current) => <Play current={current}/>
       }
     }
+    <presses.Accepted><dialog.ConfirmDialog/></presses.Accepted>
     <toasts.ToastList/>
   </div>
 }

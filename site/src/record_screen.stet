@@ -16,6 +16,8 @@ pub view RecordScreen() {
   action ask_to_erase() {
     skip if running
 
+    // A game that's still opening would take the record's place.
+    session.reopen.stop()
     detail = "This clears your list of games, your level, your best and your count, for good. "
       + "An unfinished game is kept, and ledges that you've played stay practice."
     if await dialog.confirm(
@@ -66,7 +68,6 @@ pub view RecordScreen() {
         </button>
       }
     </div>
-    <presses.Accepted><dialog.ConfirmDialog/></presses.Accepted>
   </main>
 }
 

@@ -195,7 +195,6 @@ fn replayed(ledge: Int, answers: [Answer]) -> Game {
 
 // Returns false, and changes nothing, if the browser won't save the erased record.
 pub fn erase_record() -> Bool {
-  reopen.stop()
   catch_up()
   var erased = copy @records
   erased.erase()
