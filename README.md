@@ -74,10 +74,26 @@ list of clips take no notice of it. The rule has its limits:
 
 A game is dated by your own calendar when you make its last call. Only its answers are saved, so
 Continue and opening a row find its clips again, which takes up to a few seconds. A full record is about
-120 KB. The version of the page from before the record would drop the list and the unfinished game.
+120 KB.
 
-A browser has no lock on its storage, so two tabs that call within a few milliseconds of each other
-could both be heard. One that's killed, and not closed, may lose its last minute of saves.
+## Limits
+
+- **A browser that's killed,** and not closed, may lose its last minute of saves. A finished game can
+  then be gone from the record, and be offered to continue from a clip whose answer you've seen.
+- **Two tabs that call within a few milliseconds** of each other could both be heard, since a browser
+  has no lock on its storage.
+- **A damaged record is dropped without a word.** The page opens as if new, and no ledge is practice.
+  If storage is cleared during a game, the page wrongly says that it was continued in another tab.
+- **The version of the page from before the record** drops the list and the unfinished game at its first
+  call. This one then says that those games were played before there was a list.
+- **A ledge isn't practice if its tab saved nothing** from that game's first call until it was closed
+  or reloaded. Nor is it practice in other tabs until that tab saves.
+- **A review may never show what a hop was worth,** where hops crowd together. The total still counts it.
+- **In a collapse, one grain can hide another,** for a fifth of a second or so.
+- **With large text, a clip that's watched from the results can run off a phone,** along with Close and
+  Reverse it. A tap outside closes it.
+- **N or Enter doesn't always go on.** Enter does nothing once you've clicked the scrubber or the picture,
+  and N does nothing on a Russian keyboard. Next clip still works.
 
 ## What the owner has settled
 
