@@ -86,8 +86,8 @@ Continue and opening a row find its clips again, which takes up to a few seconds
   If storage is cleared during a game, the page wrongly says that it was continued in another tab.
 - **The version of the page from before the record** drops the list and the unfinished game at its first
   call. This one then says that those games were played before there was a list.
-- **A ledge isn't practice if its tab saved nothing** from that game's first call until it was closed
-  or reloaded. Nor is it practice in other tabs until that tab saves.
+- **A ledge may not be practice if none of its calls could be saved.** Only that tab remembers it until
+  it next saves, so a reload before then forgets it.
 - **A review may never show what a hop was worth,** where hops crowd together. The total still counts it.
 - **In a collapse, one grain can hide another,** for a fifth of a second or so.
 - **With large text, a clip that's watched from the results can run off a phone,** along with Close and

@@ -54,10 +54,8 @@ view Explanation() {
     "threshold, or as many as you have. Practice and clips with no evidence never change it."
   </p>
   <p>
-    "Both leave out a game's "
-    <strong>"warm-up"</strong>
-    ". That's any calls before your first three "
-    "running that follow the evidence, so long as those begin by clip 6."
+    "A game's "<strong>"warm-up"</strong>" counts toward neither figure. It's any calls before "
+    "your first three running that follow the evidence, so long as those begin by clip 6."
   </p>
 }
 

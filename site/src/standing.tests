@@ -46,5 +46,5 @@ test "the help explains the level" {
     css("dialog"),
     "all the calls of your latest five games that found a threshold",
   )
-  expect tab.has_text(css("dialog"), "Both leave out a game's warm-up.")
+  expect tab.has_text(css("dialog"), "A game's warm-up counts toward neither figure.")
 }
