@@ -4,7 +4,7 @@ import test_tabs { BoundingBox, BrowserTab, becomes_true, css, wait }
 import ./clip { Direction }
 import ./level { records_at }
 import ./records { Records, hundred_games }
-import ./visit { call_every_clip, open_with, saved_in, start_game, wait_for_lead_in }
+import ./visit { call_every_clip, click_slowly, open_with, saved_in, start_game, wait_for_lead_in }
 
 with test_tabs
 
@@ -155,6 +155,24 @@ test "a double tap on See your results leaves them showing, though it slips onto
 fn press_once(tab: BrowserTab, tool: Tool, spot: Spot) {
   put_down(tab, tool, :forward, spot)
   lift(tab, tool, :forward)
+}
+
+test "a double tap on a listed game's Back stops at the record, though it slips onto that Back" {
+  set_time_limit(120s)
+  tab = open_with(records_at([6]))
+  tab.resize(390, 800)
+  click_slowly(tab, ["Your record", "Open game 1"])
+  wait(1s)
+  first = spot_on(tab, "Back")
+  second = Spot { ..first, x: first.x + 30.0 }
+  press_once(tab, :finger, first)
+  wait(200ms)
+  press_once(tab, :finger, second)
+  expect tab.texts(css("h2")) == ["Your record"]
+
+  wait(1s)
+  press_once(tab, :finger, second)
+  expect tab.is_visible("Start")
 }
 
 // The record, scrolled to its end in a window of this size.

@@ -6,7 +6,8 @@ import ./record_screen { rows_in }
 import ./records { add_game, new_year }
 import ./session { says_practice }
 import ./visit {
-  continue_at, load_game, make_calls, open_with, saved_in, start_game, wait_for_lead_in,
+  click_slowly, continue_at, load_game, make_calls, open_with, saved_in, start_game,
+  wait_for_lead_in,
 }
 import ./welcome { cannot_save, change_unheard, is_warned, offers_continue }
 
@@ -24,13 +25,6 @@ fn overtaken_tab() -> BrowserTab {
   make_calls(tab, "BFBBBBBBBFFBBFFBBFFFB")
   expect tab.is_visible(cannot_save)
   tab
-}
-
-fn click_slowly(tab: BrowserTab, targets: [Str]) {
-  for target in targets {
-    wait(1s)
-    tab.click(target)
-  }
 }
 
 test "a tab that once couldn't save really erases, and keeps another tab's unfinished game" {
@@ -167,6 +161,17 @@ test "a record that couldn't be erased is still shown, and no later save erases 
   tab.set_storage_full(false)
   click_slowly(tab, ["Back", "Start", "Forward"])
   expect saved_in(tab).listed.size == 1 and not tab.is_visible(cannot_save)
+}
+
+test "the line about a failed erasure goes once the record is left, and the one about saving stays" {
+  set_time_limit(120s)
+  tab = open_with(records_at([6]))
+  tab.set_storage_full(true)
+  click_slowly(tab, ["Your record", "Erase my record", "Erase"])
+  expect tab.is_visible(cannot_erase)
+  click_slowly(tab, ["Back", "Your record"])
+  expect not tab.is_visible(cannot_erase) and tab.is_visible(cannot_save)
+  expect rows_in(tab) == ["1 Jan 1, 2027 16 20 5.9 bits"]
 }
 
 test "a tab that loses a call of another's game, after one of its own, stops that game too" {

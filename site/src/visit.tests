@@ -55,6 +55,14 @@ pub fn wait_for_lead_in() { wait(700ms) }
 // A saved game's clips are found again one at a time.
 pub fn wait_for_replay() { wait(600ms) }
 
+// Waits before each click, so that none is taken for the second half of a double press.
+pub fn click_slowly(tab: BrowserTab, targets: [Str]) {
+  for target in targets {
+    wait(1s)
+    tab.click(target)
+  }
+}
+
 // Makes this call on the page, and in a game of the test's own that has the same ledge.
 pub fn call_both(tab: BrowserTab, edit twin: Game, direction: Direction) {
   tab.click(direction.label)
@@ -103,6 +111,9 @@ pub fn finish_game(tab: BrowserTab, ledge: Int, senses: Int) -> Game {
   tab.click("See your results")
   twin
 }
+
+// The usual game, on ledge 11. It scores 16 of 20, and gives 5.9 bits.
+pub const usual_calls = "BBFBBFBBBBBFBBBFFFBBBB"
 
 // Makes each of these calls, which are spelled as `calls_in` reads them, and goes on after each.
 pub fn make_calls(tab: BrowserTab, letters: Str) {

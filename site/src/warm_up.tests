@@ -46,6 +46,15 @@ test "someone who misses four clips and then reads sixteen is told their thresho
   expect tab.has_text(css(".range"), "between 1.7 and 2.2 bits") and says_warm_up(tab, "4 calls")
 }
 
+test "a warm-up of one call is spoken of in the singular" with test_tabs {
+  set_time_limit(180s)
+  tab = start_game(11)
+  make_calls(tab, "FFBFBFBBBBBFFBBBFFFFFFB")
+  expect tab.texts(css(".scores dd"))[0] == "16 of 20"
+  expect tab.texts(css("h2")) == ["You sense time's direction at about 5.9 bits."]
+  expect tab.has_text(css(".range"), "between 3.7 and 13 bits") and says_warm_up(tab, "1 call")
+}
+
 test "a game that was listed before this rule follows it too, and so does the best" with test_tabs {
   var records = Records()
   add_answers(edit records, 11, answers_to(11, slow_start))

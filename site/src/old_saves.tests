@@ -1,0 +1,21 @@
+// What earlier versions of the page saved still opens.
+import test_tabs { css }
+import ./record_screen { rows_in, today }
+import ./visit { click_slowly, continue_at, open_quick_tab }
+
+with test_tabs
+
+// The page saved just this text in January 2027, after the usual game and two calls on ledge 12.
+const january_records: [u8] = embed "golden/records.json"
+
+test "a saved list and a saved game open, and the game goes on" {
+  tab = open_quick_tab()
+  tab.store(:local, "records", january_records.utf8_lossy())
+  tab.store(:local, "records-seal", "true")
+  tab.visit("/")
+  tab.click("Your record")
+  expect rows_in(tab) == ["1 {today} 16 20 5.9 bits"]
+  click_slowly(tab, ["Back"])
+  continue_at(tab, 3)
+  expect tab.texts(css(".scores dd"))[0] == "0 of 2"
+}
