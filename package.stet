@@ -8,9 +8,11 @@ limits site
   // A view could learn it from where the grains are, too, so only the painter may ask.
   only site/src/paint may use site/src/film.Film.sprites, site/src/film.Film.sprites_in_view
   only site/src/paint may use site/src/film.Film.streaks
-  // Only the session knows which calls were really made.
-  only site/src/session may use site/src/records.Records.begin, site/src/records.Records.go_on
-  // It erases the record only once the player has agreed, as app.stet claims.
-  only site/src/session may use site/src/records.Records.erase
+  // Only the session knows which calls were really made, and they reach the browser by one path.
+  only site/src/session may use site/src/saving.begin, site/src/saving.go_on
+  only site/src/saving may use site/src/records.Records.begin, site/src/records.Records.go_on
+  only site/src/saving may use site/src/stored.write, site/src/stored.write_sealed
+  // The record is erased only once the player has agreed, as app.stet claims.
+  only site/src/saving may use site/src/records.Records.erase
 
 ui site/

@@ -7,10 +7,11 @@ import ./play { Play }
 import ./presses
 import ./record_screen { RecordScreen }
 import ./results { Results }
+import ./saving
 import ./session
 import ./welcome { Welcome }
 
-claim before session.erase_record() { dialog.confirm returned true }
+claim before saving.erase_record() { dialog.confirm returned true }
 
 view Page() {
   <div
@@ -24,7 +25,7 @@ view Page() {
       </h1>
       <Help/>
     </header>
-    if session.cannot_save {
+    if saving.cannot_save {
       <p class="unsaved" role="alert">"This browser can't save. Nothing new will be kept."</p>
     }
     if session.reopened is some(old_game) {

@@ -4,6 +4,7 @@ import widgets/dialog
 import ./game_list { GameList }
 import ./level { Change, Progress }
 import ./presses
+import ./saving
 import ./session
 import ./standing { Standing }
 import ./trend { Trend }
@@ -11,7 +12,7 @@ import ./wording { rough }
 
 pub view RecordScreen() {
   var could_not_erase = false
-  live listed = session.records.listed
+  live listed = saving.records.listed
 
   action ask_to_erase() {
     skip if running
@@ -26,7 +27,7 @@ pub view RecordScreen() {
       accept: "Erase",
       is_destructive: true,
     ) {
-      @could_not_erase = not session.erase_record()
+      @could_not_erase = not saving.erase_record()
     }
   }
 
@@ -48,7 +49,7 @@ pub view RecordScreen() {
       if @listed.is_empty() {
         <section class="card empty">
           <p>
-            if session.records.games == 0 {
+            if saving.records.games == 0 {
               "Your record is empty. "
             } else {
               "Your earlier games were played before there was a list. "
@@ -59,7 +60,7 @@ pub view RecordScreen() {
       } else {
         <section class="card listing"><GameList listed={@listed}/></section>
       }
-      if session.records.games > 0 {
+      if saving.records.games > 0 {
         if @could_not_erase {
           <p class="not-erased" role="alert">"This browser couldn't erase your record."</p>
         }

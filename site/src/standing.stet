@@ -2,12 +2,13 @@
 import icons { Icon }
 import ./level { level_of }
 import ./presses
+import ./saving
 import ./session
 import ./wording { rough }
 
 pub view Standing(has_button: Bool = true) {
-  live current = level_of(session.records.listed)
-  live best = session.records.lowest_threshold()
+  live current = level_of(saving.records.listed)
+  live best = saving.records.lowest_threshold()
 
   <section class="card standing" aria-label="Your level">
     <div>
@@ -30,7 +31,7 @@ pub view Standing(has_button: Bool = true) {
     </p>
     if @best is some(bits) {
       <p class="muted best">
-        "Your best, after {session.records.games.with_noun("game", "games")}, is {rough(bits)} bits."
+        "Your best, after {saving.records.games.with_noun("game", "games")}, is {rough(bits)} bits."
       </p>
     }
   </section>

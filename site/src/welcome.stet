@@ -1,6 +1,7 @@
 // The first screen.
 import ./game
 import ./presses
+import ./saving
 import ./session
 import ./standing { Standing }
 import ./waterfall { Waterfall }
@@ -18,7 +19,7 @@ pub view Welcome() {
         "You'll see short clips, each played forward or backward. Call them well and they get "
         "fainter, until you find how little change you need to sense time's direction."
       </p>
-      if session.unfinished is some(kept) {
+      if saving.unfinished is some(kept) {
         <div class="row">
           <button
             class="primary large"
