@@ -232,7 +232,7 @@ It's all in site/src, with each file's tests beside it.
 | The game | game, scorecard, warm_up, threshold, records, draft, level, wording |
 | Frames and the camera | motion, film, camera, reel |
 | Painting | paint, paint_land, paint_water, paint_streaks, paint_marks |
-| The page's state | session, saving, stored, projector, keys, presses |
+| The page's state | navigation, session, replay, saving, stored, projector, keys, presses |
 | Views | app, welcome, waterfall, play, screen, review, verdict, trail, results, curves, history, share, help, standing, record_screen, game_list, trend |
 
 The page uses Stet's look, icons, dialog, shortcuts, toasts and data table. Stet has no part for

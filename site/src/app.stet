@@ -3,12 +3,12 @@ import widgets/dialog
 import widgets/toasts
 import ./help { Help }
 import ./keys
+import ./navigation
 import ./play { Play }
 import ./presses
 import ./record_screen { RecordScreen }
 import ./results { Results }
 import ./saving
-import ./session
 import ./welcome { Welcome }
 
 claim before saving.erase_record() { dialog.confirm returned true }
@@ -28,18 +28,12 @@ view Page() {
     if saving.cannot_save {
       <p class="unsaved" role="alert">"This browser can't save. Nothing new will be kept."</p>
     }
-    if session.reopened is some(old_game) {
-      <Results finished={old_game.game} listed={old_game.listed}/>
-    } else {
-      match session.current {
-        _ if session.shows_record => <RecordScreen/>
-        none => <Welcome/>
-        some(finished) if session.shows_results => <Results
-          finished={finished}
-          is_practice={session.is_practice}
-        />
-        some(current) => <Play current={current}/>
-      }
+    match navigation.showing {
+      :first_screen => <Welcome/>
+      :play(playing) => <Play current={playing.game}/>
+      :results(ended) => <Results finished={ended.game} origin={:just_played(ended.is_practice)}/>
+      :record(_) => <RecordScreen/>
+      :listed_game(row, game, _) => <Results finished={game} origin={:listed(row)}/>
     }
     <presses.Accepted><dialog.ConfirmDialog/></presses.Accepted>
     <toasts.ToastList/>

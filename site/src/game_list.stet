@@ -2,10 +2,10 @@
 import fields
 import locale
 import extra/data_table
+import ./navigation
 import ./presses
 import ./records { Listed }
 import ./scorecard { card_of }
-import ./session
 import ./wording { rough }
 
 data Row { number: Int, day: Text, player: Int, ideal: Int, threshold: Text }
@@ -39,7 +39,9 @@ pub view GameList(listed: List<Listed>) {
 
   fn open(row: Row) {
     @chosen = row.number
-    if listed.first_where(game => game.number == row.number) is some(game) { session.reopen(game) }
+    if listed.first_where(game => game.number == row.number) is some(game) {
+      navigation.open_listed(game)
+    }
   }
 
   <data_table.Table table={@table} label="Your games" cards={false} class="games">
@@ -48,7 +50,7 @@ pub view GameList(listed: List<Listed>) {
         "number" => <button
           class="link row-link"
           aria-label="Open game {row.number}"
-          aria-busy={session.reopen.running and @chosen == row.number}
+          aria-busy={navigation.open_listed.running and @chosen == row.number}
           on.click={if presses.accept(event) { open(row) }}
         >
           {row.number}

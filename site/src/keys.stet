@@ -1,5 +1,6 @@
 // The keyboard's shortcuts.
 import widgets/shortcuts { Command }
+import ./navigation
 import ./projector
 import ./session
 
@@ -18,8 +19,7 @@ var listener = shortcuts.Listener()
 live commands = all_commands.filter(command => applies(command.id))
 
 fn applies(shortcut: Shortcut) -> Bool {
-  game = session.current else return false
-  if session.shows_results { return false }
+  game = navigation.playing?.game else return false
   match shortcut {
     :call_backward | :call_forward => session.can_call
     :watch_again => not projector.is_leading_in

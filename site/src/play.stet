@@ -4,6 +4,7 @@ import widgets/shortcuts
 import ./clip { Direction }
 import ./film { Film }
 import ./game { Game }
+import ./navigation
 import ./presses
 import ./projector
 import ./records { Stop }
@@ -76,7 +77,7 @@ view Question(number: Int) {
       <Icon name={icons.triangle_alert}/>
       <span>
         "Calling this clip gives up your unfinished game for good. "
-        <button class="link" on.click={if presses.accept(event) { session.leave() }}>
+        <button class="link" on.click={if presses.accept(event) { navigation.leave_game() }}>
           "Go back"
         </button>
       </span>
@@ -106,7 +107,7 @@ view Stopped(why: Stop) {
       <p>"A call was made in another tab, and the browser couldn't save it."</p>
     }
   }
-  <button class="primary large" on.click={if presses.accept(event) { session.leave() }}>
+  <button class="primary large" on.click={if presses.accept(event) { navigation.leave_game() }}>
     "Go to the first screen"
   </button>
 }

@@ -3,9 +3,9 @@ import icons { Icon }
 import widgets/dialog
 import ./game_list { GameList }
 import ./level { Change, Progress }
+import ./navigation
 import ./presses
 import ./saving
-import ./session
 import ./standing { Standing }
 import ./trend { Trend }
 import ./wording { rough }
@@ -18,7 +18,7 @@ pub view RecordScreen() {
     skip if running
 
     // A game that's still opening would take the record's place.
-    session.reopen.stop()
+    navigation.open_listed.stop()
     detail = "This clears your list of games, your level, your best and your count, for good. "
       + "An unfinished game is kept, and ledges that you've played stay practice."
     if await dialog.confirm(
@@ -35,7 +35,7 @@ pub view RecordScreen() {
     <section class="panel finding">
       <header class="row">
         <h2 tabindex="-1" autofocus>"Your record"</h2>
-        <button class="end" on.click={if presses.accept(event) { session.close_record() }}>
+        <button class="end" on.click={if presses.accept(event) { navigation.close_record() }}>
           <Icon name={icons.arrow_left}/>"Back"
         </button>
       </header>

@@ -4,10 +4,10 @@ import locale
 import ./curves { Curves }
 import ./game { Game }
 import ./history { History }
+import ./navigation
 import ./play { Practice, Scores }
 import ./presses
 import ./records { Listed }
-import ./session
 import ./share { ShareButton }
 import ./standing { Standing }
 import ./threshold { Estimate }
@@ -15,14 +15,17 @@ import ./trail { Trail }
 import ./warm_up
 import ./wording { rough }
 
-// `listed` is the game's row, if it was opened from the record.
-pub view Results(finished: Game, is_practice: Bool = false, listed: Listed? = none) {
+// How the player came to these results. A game that's opened from the record is never practice.
+pub type Origin = just_played(is_practice: Bool) | listed(row: Listed)
+
+pub view Results(finished: Game, origin: Origin) {
+  live is_practice = origin is :just_played(true)
   live estimate = threshold.estimate(finished.card)
 
   <main class="results">
     <section class="panel finding">
-      if listed is some(row) { <Reopened row={row}/> }
-      if is_practice { <Practice/> }
+      if origin is :listed(row) { <Reopened row={row}/> }
+      if @is_practice { <Practice/> }
       if @estimate is some(found) {
         <Finding estimate={found} warm_up_calls={warm_up.length(finished.card)}/>
       } else {
@@ -30,10 +33,10 @@ pub view Results(finished: Game, is_practice: Bool = false, listed: Listed? = no
       }
       <Scores card={finished.card}/>
       <div class="row">
-        <button class="primary large" on.click={if presses.accept(event) { session.start() }}>
+        <button class="primary large" on.click={if presses.accept(event) { navigation.start() }}>
           "Play again"
         </button>
-        <ShareButton finished={finished} is_practice={is_practice}/>
+        <ShareButton finished={finished} is_practice={@is_practice}/>
       </div>
     </section>
     <Standing/>
@@ -46,7 +49,7 @@ pub view Results(finished: Game, is_practice: Bool = false, listed: Listed? = no
 view Reopened(row: Listed) {
   <header class="row">
     <p class="eyebrow">"Game {row.number} · {locale.date(row.day)}"</p>
-    <button class="end" on.click={if presses.accept(event) { session.open_record() }}>
+    <button class="end" on.click={if presses.accept(event) { navigation.open_record() }}>
       <Icon name={icons.arrow_left}/>"Back"
     </button>
   </header>

@@ -1,9 +1,9 @@
 // The player's level, with their best below it and the way to their record beside it.
 import icons { Icon }
 import ./level { level_of }
+import ./navigation
 import ./presses
 import ./saving
-import ./session
 import ./wording { rough }
 
 pub view Standing(has_button: Bool = true) {
@@ -18,7 +18,7 @@ pub view Standing(has_button: Bool = true) {
       }
     </div>
     if has_button {
-      <button on.click={if presses.accept(event) { session.open_record() }}>
+      <button on.click={if presses.accept(event) { navigation.open_record() }}>
         <Icon name={icons.chart_line}/>"Your record"
       </button>
     }

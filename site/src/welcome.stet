@@ -1,8 +1,8 @@
 // The first screen.
 import ./game
+import ./navigation
 import ./presses
 import ./saving
-import ./session
 import ./standing { Standing }
 import ./waterfall { Waterfall }
 
@@ -23,18 +23,18 @@ pub view Welcome() {
         <div class="row">
           <button
             class="primary large"
-            aria-busy={session.resume.running}
-            on.click={if presses.accept(event) { session.resume() }}
+            aria-busy={navigation.resume.running}
+            on.click={if presses.accept(event) { navigation.resume() }}
           >
             "Continue at clip {kept.next_clip()}"
           </button>
-          <button class="large" on.click={if presses.accept(event) { session.start() }}>
+          <button class="large" on.click={if presses.accept(event) { navigation.start() }}>
             "Start"
           </button>
         </div>
         <p class="muted">"The first call of a new game gives up your unfinished one."</p>
       } else {
-        <button class="primary large" on.click={if presses.accept(event) { session.start() }}>
+        <button class="primary large" on.click={if presses.accept(event) { navigation.start() }}>
           "Start"
         </button>
         <p class="muted">"There are {game.length} clips, and it takes about three minutes."</p>
