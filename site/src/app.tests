@@ -1,5 +1,5 @@
 import test_tabs { css, open_blank_tab, open_tab, wait }
-import ./visit { load_game, start_game }
+import ./helpers/visit { load_game, start_game }
 
 with test_tabs
 

@@ -1,4 +1,4 @@
-import ./take { tumble }
+import ./helpers/samples { tumble }
 
 test "played backward, a take's evidence points backward" {
   expect Clip { filmed: tumble(), direction: :forward }.evidence() == 4

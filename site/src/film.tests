@@ -1,8 +1,9 @@
 import ./bed { Bed }
 import ./falls
-import ./game { Game, peek, played }
-import ./motion { are_close }
-import ./take { tumble }
+import ./game { Game, peek }
+import ./motion
+import ./helpers/measures { are_close }
+import ./helpers/samples { clip_at_six, played, tumble }
 
 // Clips of every strength, from a large collapse to a few jostling grains.
 fn sample_takes() -> List<Take> { played(7, 2).rounds.map(round => round.clip.filmed) }
@@ -59,11 +60,6 @@ test "a backward film looks just as it would if the grains had really hopped tha
 test "run backward, a large collapse opens with the water at the ledge's lip, as it does forward" {
   backward = Clip { filmed: peek(Game(0)).filmed, direction: :backward }
   expect Film(backward).water.lip == falls.water_over(backward.shown().opening()).lip
-}
-
-// The clip with this number on ledge 11, for a player who senses 6 bits.
-pub fn clip_at_six(number: Int) -> Clip {
-  played(11, 6).rounds.filter(round => round.answer.evidence != 0)[number - 1].clip
 }
 
 test "two long falls have longer streaks than a short hop, and a still frame has none" {

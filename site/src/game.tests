@@ -1,37 +1,11 @@
 import ./clip { favored }
-import ./scout { hesitation, lateness, share_above_zero }
 import ./threshold
+import ./helpers/measures { hesitation, lateness, share_above_zero }
+import ./helpers/samples { played }
 
-// Only a test may look at a clip before it's called.
+// Only a test may look at a clip before it's called. This isn't in helpers/, since the clip is
+// private.
 pub fn peek(game: Game) -> Frozen<Clip> { game.clip }
-
-// Plays a whole game, following the evidence of each clip that has at least this many bits, and
-// going against the rest.
-pub fn played(seed: Int, senses: Int) -> Game {
-  var game = Game(seed)
-  while not game.is_over() {
-    game.advance()
-    best = favored(game.clip.evidence()) else Direction.forward
-    game.call(if game.clip.evidence().abs() >= senses { best } else { best.opposite() })
-  }
-
-  game
-}
-
-// F is Forward, and B is Backward.
-pub fn calls_in(letters: Str) -> List<Direction> {
-  letters.bytes.map(letter => if letter == 'F' { Direction.forward } else { Direction.backward })
-}
-
-pub fn answers_to(ledge: Int, letters: Str) -> List<Answer> {
-  var game = Game(ledge)
-  for call in calls_in(letters) {
-    game.advance()
-    game.call(call)
-  }
-
-  game.answers()
-}
 
 test "a game opens with a large collapse" {
   game = Game(each(0..30))

@@ -1,14 +1,8 @@
 import test_tabs { BoundingBox, BrowserTab, css, wait }
-import ./visit { finish_game, load_game, open_quick_tab, start_game }
+import ./helpers/layout { is_inside }
+import ./helpers/visit { finish_game, load_game, open_quick_tab, start_game }
 
 with test_tabs
-
-pub fn is_inside(inner: BoundingBox, outer: BoundingBox) -> Bool {
-  inner.x >= outer.x
-    and inner.y >= outer.y
-    and inner.x + inner.width <= outer.x + outer.width
-    and inner.y + inner.height <= outer.y + outer.height
-}
 
 // Hovering brings the list into view, and it's then scrolled by this many pixels.
 fn scroll_list(tab: BrowserTab, pixels: F64) {

@@ -1,5 +1,6 @@
 import test_tabs { BrowserTab, css, wait }
-import ./visit { ledge_opening, start_game, wait_for_lead_in }
+import ./helpers/samples { ledge_opening }
+import ./helpers/visit { start_game, wait_for_lead_in }
 
 with test_tabs
 

@@ -1,6 +1,6 @@
 import ./bed { Bed, Move }
-import ./game { played }
-import ./take { Take, tumble }
+import ./take { Take }
+import ./helpers/samples { played, tumble }
 
 // The hops are halfway at 1.075, 1.75 and 2.7625 seconds.
 test "the total builds up as each hop is made" {

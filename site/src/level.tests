@@ -1,14 +1,6 @@
-import ./records { Records, add_game }
 import ./threshold { Observer }
 import ./wording { rough }
-
-// A game for each of these, on ledges from 11 up, by a player who senses that many bits.
-pub fn records_at(senses: [Int]) -> Records {
-  var records = Records()
-  for i, bits in senses { add_game(edit records, 11 + i, bits) }
-
-  records
-}
+import ./helpers/samples { records_at }
 
 fn figures(listed: [Listed]) -> Text {
   level = level_of(listed) else return "none"

@@ -1,4 +1,4 @@
-pub fn are_close(a: Point, b: Point) -> Bool { (a.x - b.x).hypot(a.y - b.y) < 0.000001 }
+import ./helpers/measures { are_close }
 
 const cliff = Bed { columns: [[1, 2, 3, 4, 5, 6], [7]] }
 const off_the_cliff = Move { from: 0, to: 1 }

@@ -1,14 +1,11 @@
 // Which screen is showing, however the player gets about.
 import test_tabs { BrowserTab, css, wait }
-import ./level { records_at }
-import ./record_screen { today }
-import ./session { says_practice }
-import ./standing { no_level, standing_in }
-import ./visit {
-  click_slowly, load_game, make_calls, open_quick_tab, open_with, saved_in, start_game, usual_calls,
+import ./helpers/reading { is_warned, no_level, says_practice, standing_in, today }
+import ./helpers/samples { records_at, usual_calls }
+import ./helpers/visit {
+  click_slowly, load_game, make_calls, open_quick_tab, open_with, saved_in, start_game,
   wait_for_lead_in, wait_for_replay,
 }
-import ./welcome { is_warned }
 
 with test_tabs
 

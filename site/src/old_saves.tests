@@ -1,7 +1,7 @@
 // What earlier versions of the page saved still opens.
 import test_tabs { css }
-import ./record_screen { rows_in, today }
-import ./visit { click_slowly, continue_at, open_quick_tab }
+import ./helpers/reading { rows_in, today }
+import ./helpers/visit { click_slowly, continue_at, open_quick_tab }
 
 with test_tabs
 

@@ -1,12 +1,16 @@
-import test_tabs { BrowserTab, TestColor, becomes_true, css, open_tab, wait }
+import test_tabs { becomes_true, open_tab, wait }
 import ./clip { Direction }
 import ./game { Game, peek }
-import ./motion { Point }
-import ./visit { colors_at, ledge_opening, start_game }
+import ./motion
+import ./helpers/pixels { expect_painted }
+import ./helpers/reading { frame_on }
+import ./helpers/samples { ledge_opening }
+import ./helpers/visit { start_game }
 
 with test_tabs
 
-// The color of a grain's face, worked out from its "hsl(24 30% 52%)" as CSS defines that.
+// The color of a grain's face, worked out from its "hsl(24 30% 52%)" as CSS defines that. This
+// isn't in helpers/, since `color_of` is private.
 pub fn face_color(grain: Grain) -> List<F64> {
   parts =
     color_of(grain, 0.0).replace("hsl(", "").replace("%", "").replace(")", "").split(' ').list()
@@ -16,48 +20,6 @@ pub fn face_color(grain: Grain) -> List<F64> {
     k = (offset + hue / 30.0).floor_mod(12.0)
     2.55 * (lightness - swing * min(k - 3.0, 9.0 - k).clamp(-1.0, 1.0))
   })
-}
-
-fn is_face_of(grain: Grain, seen: TestColor) -> Bool {
-  face = face_color(grain)
-  [F64(seen.r) - face[0], F64(seen.g) - face[1], F64(seen.b) - face[2]].all(it => it.abs() <= 1.5)
-}
-
-pub fn distance(a: Point, b: Point) -> F64 { (a.x - b.x).hypot(a.y - b.y) }
-
-// A point in view where this grain's face should show, clear of its glint and of the other grains.
-fn place_to_look(sprite: Sprite, scene: [Sprite], lens: Camera) -> Point? {
-  (pixel, middle) = (1.0 / lens.scale(), Point { x: sprite.at.x + 0.04, y: sprite.at.y + 0.06 })
-  for (right, up) in [(0.0, -0.1), (-0.25, 0.0), (0.24, -0.12), (0.0, -0.27), (-0.17, 0.2)] {
-    point = Point { x: middle.x + right, y: middle.y + up }
-    if lens.shows(point, 2.0 * pixel)
-        and scene.all(
-          it => it.grain == sprite.grain or distance(it.at, point) > grain_radius + 2.0 * pixel
-        ) {
-      return point
-    }
-  }
-
-  none
-}
-
-// Returns the grains that it could look at.
-pub fn expect_painted(
-  tab: BrowserTab,
-  sprites: [Sprite],
-  scene: [Sprite],
-  lens: Camera,
-) -> List<Sprite> {
-  looks = sprites.filter_map(sprite => place_to_look(sprite, scene, lens).map(at => (sprite, at)))
-  for i, seen in colors_at(tab, looks.map(look => lens.pixel(look.1))) {
-    expect is_face_of(looks[i].0.grain, seen)
-  }
-
-  looks.map(look => look.0)
-}
-
-pub fn frame_on(tab: BrowserTab) -> Int {
-  tab.value(css("progress")).to_int() else panic("it's a number")
 }
 
 test "every grain in the close-up is painted, including those that its edge cuts through" {

@@ -1,9 +1,10 @@
 import ./clip { Clip }
 import ./film { Film }
 import ./ledger { Ledger }
-import ./take { tumble }
+import ./helpers/samples { tumble }
 
-// Whether a trail, its arrowhead or a figure might cover this pixel.
+// Whether a trail, its arrowhead or a figure might cover this pixel. This isn't in helpers/, since
+// `figures` is private.
 pub fn is_marked(pixel: Point, entries: [Entry], second: F64, camera: Camera) -> Bool {
   begun = entries.filter(entry => entry.flight.progress(second) > 0.0)
   for entry in begun {

@@ -1,14 +1,18 @@
 import math { tau }
-import test_tabs { BrowserTab, TestColor, becomes_true, css, wait }
+import test_tabs { BrowserTab, TestColor, css, wait }
 import ./bed { Grain }
 import ./clip { Clip }
-import ./film { Film, clip_at_six, last_frame }
-import ./game { Game, peek }
+import ./film { Film, last_frame }
+import ./game { Game }
 import ./ledger { Ledger }
-import ./motion { are_close, grain_radius }
-import ./paint { distance, expect_painted, face_color, frame_on }
+import ./motion { grain_radius }
+import ./paint { face_color }
 import ./paint_marks { is_marked }
-import ./visit { advance_both, call_through, colors_at, finish_game, start_game, wait_for_replay }
+import ./helpers/measures { are_close, distance }
+import ./helpers/pixels { colors_at, expect_painted }
+import ./helpers/reading { frame_on }
+import ./helpers/samples { clip_at_six }
+import ./helpers/visit { advance_both, call_through, finish_game, start_game, wait_for_replay }
 
 with test_tabs
 

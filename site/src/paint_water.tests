@@ -4,7 +4,8 @@ import ./camera { Camera }
 import ./film { Film }
 import ./game { Game, peek }
 import ./motion { Point, Sprite }
-import ./visit { colors_at, start_game }
+import ./helpers/pixels { colors_at }
+import ./helpers/visit { start_game }
 
 with test_tabs
 

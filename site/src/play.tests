@@ -1,6 +1,6 @@
 import test_tabs { becomes_true, css, open_tab, wait }
 import ./game { peek }
-import ./visit { advance_both, call_both, start_game }
+import ./helpers/visit { advance_both, call_both, start_game }
 
 with test_tabs
 

@@ -2,9 +2,11 @@
 import json
 import test_tabs { BoundingBox, BrowserTab, becomes_true, css, wait }
 import ./clip { Direction }
-import ./level { records_at }
 import ./records { Records, hundred_games }
-import ./visit { call_every_clip, click_slowly, open_with, saved_in, start_game, wait_for_lead_in }
+import ./helpers/samples { records_at }
+import ./helpers/visit {
+  call_every_clip, click_slowly, open_with, saved_in, start_game, wait_for_lead_in,
+}
 
 with test_tabs
 

@@ -1,21 +1,15 @@
 import random
 import test_tabs { BrowserTab, css, wait }
-import ./history { is_inside }
-import ./level { records_at }
 import ./records { Records, hundred_games }
-import ./session { says_practice }
-import ./standing { no_level, standing_in }
-import ./visit {
-  continue_at, wait_for_lead_in, finish_game, load_game, open_quick_tab, open_with, saved_in,
-  start_game, wait_for_replay,
+import ./helpers/layout { is_inside }
+import ./helpers/reading { no_level, rows_in, says_practice, standing_in, today }
+import ./helpers/samples { records_at }
+import ./helpers/visit {
+  continue_at, finish_game, load_game, open_quick_tab, open_with, saved_in, start_game,
+  wait_for_lead_in, wait_for_replay,
 }
 
 with test_tabs
-
-pub fn rows_in(tab: BrowserTab) -> List<Text> { tab.texts(css(".games tbody tr")) }
-
-// A test's clock starts on this day.
-pub const today = "Mar 1, 2027"
 
 test "the record is empty at first, and leads back to the first screen" {
   tab = open_with(Records())

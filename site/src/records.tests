@@ -1,23 +1,8 @@
-import ./game { played }
 import ./wording { rough }
-
-pub const new_year = Date { year: 2027, month: 1, day: 1 }
-
-// Adds a whole game that follows the evidence of each clip with at least this many bits.
-pub fn add_game(edit records: Records, ledge: Int, senses: Int) {
-  add_answers(edit records, ledge, played(ledge, senses).answers())
-}
-
-// Makes each of these calls in turn, as one tab would.
-pub fn add_answers(edit records: Records, ledge: Int, answers: [Answer]) {
-  var seen = records.begin(ledge, answers[0])
-  for answer in answers[1..] {
-    expect records.go_on(seen, answer, new_year)
-    seen = seen.after(answer)
-  }
-}
+import ./helpers/samples { add_game, new_year, played }
 
 // The first game sets the best. The rest are only copies, since a hundred would be slow to play.
+// This and `with_saved_best` aren't in helpers/, since they reach what's private to the records.
 pub fn hundred_games() -> Records {
   var records = Records {}
   add_game(edit records, 11, 6)

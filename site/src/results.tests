@@ -1,5 +1,5 @@
 import test_tabs { css, role }
-import ./visit { finish_game, start_game, wait_for_lead_in }
+import ./helpers/visit { finish_game, start_game, wait_for_lead_in }
 
 with test_tabs
 

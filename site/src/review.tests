@@ -1,11 +1,11 @@
 import test_tabs { BoundingBox, BrowserTab, css, wait }
 import ./bed
 import ./camera
-import ./game { Game, calls_in, peek }
-import ./take { tumble }
-import ./history { is_inside }
-import ./visit { ledge_opening, load_game, open_quick_tab, start_game, wait_for_lead_in }
+import ./game { Game, peek }
 import ./motion
+import ./helpers/layout { is_inside }
+import ./helpers/samples { calls_in, ledge_opening, tumble }
+import ./helpers/visit { load_game, open_quick_tab, start_game, wait_for_lead_in }
 
 test "the graph steps up and down with the evidence" {
   ledger = Ledger(Clip { filmed: tumble(), direction: :backward })

@@ -1,5 +1,5 @@
-import math
 import random
+import ./helpers/measures { hesitation, lateness, share_above_zero }
 
 fn worn_bed(edit rng: Rng) -> Bed {
   var bed = falls.fresh_ledge()
@@ -50,20 +50,6 @@ test "the evidence points the right way as often as its odds say" {
 
 test "nudges are evenly spaced, with as long after the last as before the first" {
   expect [0, 1, 2, 3].map(nudge => time_of(nudge, 4)) == [0.125, 0.375, 0.625, 0.875]
-}
-
-// These are positive if a take is busier toward its end, and if it waits longer for its first hop
-// than it does after its last. Reversing the take changes the sign of each.
-pub fn lateness(found: Take) -> F64 { math.sum(found.hops.map(hop => hop.time - 0.5)) }
-
-pub fn hesitation(found: Take) -> F64 {
-  found.hops[0].time - (1.0 - found.hops[found.hops.size - 1].time)
-}
-
-// How often the sign of a clue would call these takes forward. A tie counts as half.
-pub fn share_above_zero(clues: [F64]) -> F64 {
-  lead = clues.count(clue => clue > 0.000001) - clues.count(clue => clue < -0.000001)
-  0.5 + 0.5 * F64(lead) / F64(clues.size)
 }
 
 // Guessing would be off by 0.02 or so. Where there's evidence, real hops also come a little early,

@@ -1,11 +1,13 @@
-import test_tabs { BrowserTab, TestColor, css, wait }
+import test_tabs { BrowserTab, TestColor, wait }
 import ./bed { Bed, spot }
 import ./camera { Camera }
 import ./clip { Direction }
 import ./game { Game, peek }
 import ./ledger { Ledger }
 import ./motion { Point }
-import ./visit { colors_at, ledge_opening, start_game }
+import ./helpers/pixels { colors_at }
+import ./helpers/samples { ledge_opening }
+import ./helpers/visit { start_game }
 
 with test_tabs
 

@@ -2,7 +2,8 @@
 import test_tabs { BrowserTab, css, wait }
 import ./clip { Direction, favored }
 import ./game { Game, peek }
-import ./visit { advance_both, call_both, ledge_opening, start_game }
+import ./helpers/samples { ledge_opening }
+import ./helpers/visit { advance_both, call_both, start_game }
 
 with test_tabs
 

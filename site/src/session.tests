@@ -1,11 +1,10 @@
-import test_tabs { BrowserTab, css }
-import ./visit {
+import test_tabs { css }
+import ./helpers/reading { says_practice }
+import ./helpers/visit {
   call_every_clip, finish_game, load_game, open_quick_tab, start_game, wait_for_lead_in,
 }
 
 with test_tabs
-
-pub fn says_practice(tab: BrowserTab) -> Bool { tab.screen().lower_ascii().contains("practice") }
 
 test "a replayed ledge is practice, and changes neither the best nor the count of games" {
   set_time_limit(300s)

@@ -1,5 +1,5 @@
 import test_tabs
-import ./visit { make_calls, start_game }
+import ./helpers/visit { make_calls, start_game }
 
 with test_tabs
 

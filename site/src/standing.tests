@@ -1,13 +1,9 @@
-import test_tabs { BrowserTab, css }
-import ./level { records_at }
-import ./visit { finish_game, load_game, open_with }
+import test_tabs { css }
+import ./helpers/reading { no_level, standing_in }
+import ./helpers/samples { records_at }
+import ./helpers/visit { finish_game, load_game, open_with }
 
 with test_tabs
-
-// The lines that give the level, and then the best.
-pub fn standing_in(tab: BrowserTab) -> List<Text> { tab.texts(css(".standing p")) }
-
-pub const no_level = "None yet. It comes from games that find your threshold."
 
 test "the level is on the first screen and the results, and takes in the game that's just ended" {
   set_time_limit(180s)

@@ -1,12 +1,4 @@
-// The top grain falls three steps and then one more, both with the current. Then it climbs back a
-// step.
-pub fn tumble() -> Take {
-  var tumbling = Take(Bed { columns: [[1, 2, 3, 4], [5], [6]] }, Water { lip: 0 })
-  tumbling.add(Move { from: 0, to: 1 }, 0.25)
-  tumbling.add(Move { from: 1, to: 2 }, 0.5)
-  tumbling.add(Move { from: 2, to: 1 }, 0.875)
-  tumbling
-}
+import ./helpers/samples { tumble }
 
 test "a take's evidence is the sum of its hops'" {
   expect tumble().hops.map(hop => hop.evidence) == [4, 2, -2]

@@ -1,22 +1,5 @@
-import random
 import ./scorecard { Answer, card_of }
-
-// Twenty calls by someone who misjudges each clip's evidence by a normal error of this many bits.
-// That's not the shape that the estimate assumes, just as a person's errors won't be.
-pub fn noisy_card(error: F64, seed: Int) -> Scorecard {
-  var card = Scorecard(), rng = random.new(seed)
-  for _ in 0..20 {
-    evidence = card.wanted()
-    is_followed = F64(evidence) + error * rng.normal() > 0.0
-    card.record(Answer {
-      evidence,
-      truth: :forward,
-      call: if is_followed { :forward } else { :backward },
-    })
-  }
-
-  card
-}
+import ./helpers/samples { noisy_card }
 
 test "an ideal observer is right as often as the odds say" {
   expect [0.0, 1.0, 2.0].map(ideal_accuracy) == [0.5, 2.0 / 3.0, 0.8]

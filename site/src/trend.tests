@@ -1,6 +1,6 @@
 import test_tabs { BrowserTab, css }
-import ./level { records_at }
-import ./visit { open_with }
+import ./helpers/samples { records_at }
+import ./helpers/visit { open_with }
 
 with test_tabs
 

@@ -1,15 +1,13 @@
 // What a tab does after the browser has failed to save for it.
 import test_tabs { BrowserTab, css, wait }
-import ./game { played }
-import ./level { records_at }
-import ./record_screen { rows_in }
-import ./records { add_game, new_year }
-import ./session { says_practice }
-import ./visit {
-  click_slowly, continue_at, load_game, make_calls, open_with, saved_in, start_game,
+import ./game
+import ./records
+import ./helpers/reading { cannot_save, is_warned, offers_continue, rows_in, says_practice }
+import ./helpers/samples { add_game, new_year, played, records_at }
+import ./helpers/visit {
+  change_unheard, click_slowly, continue_at, load_game, make_calls, open_with, saved_in, start_game,
   wait_for_lead_in,
 }
-import ./welcome { cannot_save, change_unheard, is_warned, offers_continue }
 
 with test_tabs
 

@@ -1,7 +1,7 @@
 import test_tabs { css }
 import ./clip { Direction }
 import ./game { Game, peek }
-import ./visit { advance_both, call_both, start_game }
+import ./helpers/visit { advance_both, call_both, start_game }
 
 with test_tabs
 

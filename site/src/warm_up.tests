@@ -1,12 +1,10 @@
 import test_tabs { BrowserTab, css }
-import ./game { answers_to }
 import ./level { level_of }
-import ./record_screen { rows_in }
-import ./records { Listed, Records, add_answers, new_year, with_saved_best }
+import ./records { Listed, Records, with_saved_best }
 import ./scorecard { card_of }
-import ./standing { standing_in }
-import ./threshold { noisy_card }
-import ./visit { load_game, make_calls, open_with, start_game, wait_for_replay }
+import ./helpers/reading { rows_in, standing_in }
+import ./helpers/samples { add_answers, answers_to, new_year, noisy_card }
+import ./helpers/visit { load_game, make_calls, open_with, start_game, wait_for_replay }
 
 // On ledge 11, this misses two clips, and then reads every clip of 6 bits or more.
 const slow_start = "FBFFFBBFFFBBBBBFBBBBFBB"

@@ -1,4 +1,4 @@
-import test_tabs { css, open_blank_tab, open_tab, wait }
+import test_tabs { open_blank_tab, open_tab, wait }
 
 with test_tabs
 

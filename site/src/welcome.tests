@@ -1,26 +1,19 @@
 // The unfinished game, which the first screen offers to continue.
 import json
 import test_tabs { BrowserTab, css, wait }
-import ./game { Game, played }
-import ./level { records_at }
-import ./record_screen { rows_in, today }
-import ./records { Records, new_year }
-import ./session { says_practice }
-import ./visit {
-  advance_both, call_both, call_through, continue_at, finish_game, load_game, open_quick_tab,
-  open_with, start_game, wait_for_lead_in, wait_for_replay,
+import ./game { Game }
+import ./records { Records }
+import ./helpers/reading { cannot_save, is_warned, offers_continue, rows_in, says_practice, today }
+import ./helpers/samples { new_year, played, records_at }
+import ./helpers/visit {
+  advance_both, call_both, call_through, change_unheard, continue_at, finish_game, load_game,
+  open_quick_tab, open_with, start_game, wait_for_lead_in, wait_for_replay,
 }
 
 with test_tabs
 
-pub fn offers_continue(tab: BrowserTab) -> Bool { tab.screen().contains("Continue") }
-
-pub fn is_warned(tab: BrowserTab) -> Bool {
-  tab.has_text(css(".turn"), "Calling this clip gives up your unfinished game for good.")
-}
-
 // Whether the tab gives this reason, and has no button or key that makes a call or goes on.
-pub fn is_stopped(tab: BrowserTab, reason: Str) -> Bool {
+fn is_stopped(tab: BrowserTab, reason: Str) -> Bool {
   before = (tab.stored(:local, "records"), tab.count(css(".dot")))
   for key in ["left", "right", "n", "right"] {
     tab.press(key)
@@ -32,7 +25,7 @@ pub fn is_stopped(tab: BrowserTab, reason: Str) -> Bool {
     and tab.texts(css(".turn button")) == ["Go to the first screen"]
 }
 
-pub const gone_on = "This game has gone on elsewhere."
+const gone_on = "This game has gone on elsewhere."
 const given_up = "This game was given up."
 
 test "a game is kept from its first call, even if its tab is closed" {
@@ -169,14 +162,6 @@ test "a stopped tab gives the same reason after the other game has ended, and an
   expect says_practice(other)
 }
 
-// Changes what's saved as another tab would, while this one is asleep and hears nothing.
-pub fn change_unheard(tab: BrowserTab, change: fn(edit Records)) {
-  var records = json.decode<Records>(tab.stored(:local, "records") else "\{}")
-  change(edit records)
-  tab.store(:local, "records", json.encode(records), is_heard: false)
-  tab.store(:local, "records-seal", "true", is_heard: false)
-}
-
 fn call_second_clip(edit records: Records) {
   seen = records.unfinished else panic("there's a game")
   expect records.go_on(seen, played(11, 6).answers()[1], new_year)
@@ -214,8 +199,6 @@ test "a tab that hasn't heard of an unfinished game warns before it gives that u
   tab.press("right")
   expect tab.count(css(".dot")) == 1
 }
-
-pub const cannot_save = "This browser can't save. Nothing new will be kept."
 
 test "a browser that can't save says so, and a whole game can still be played" {
   set_time_limit(180s)

@@ -1,11 +1,10 @@
-// What the page tests share.
+// Opens the page and plays it, for the page tests.
 import json
-import test_tabs { BrowserTab, TestColor, css, open_blank_tab, wait }
-import ./camera
-import ./clip { Direction, favored }
-import ./game { Game, calls_in, peek }
-import ./motion { Point }
-import ./records { Records }
+import test_tabs { BrowserTab, open_blank_tab, wait }
+import ../clip { Direction, favored }
+import ../game { Game, peek }
+import ../records { Records }
+import ./samples { calls_in }
 
 // Starts a game on a ledge that's always the same, and waits until its first clip can be called.
 pub fn start_game(ledge: Int, browser: Str = "tab") -> BrowserTab {
@@ -42,12 +41,12 @@ pub fn saved_in(tab: BrowserTab) -> Records {
   json.decode<Records>(tab.stored(:local, "records") else "\{}")
 }
 
-// A ledge whose first clip runs this way.
-pub fn ledge_opening(direction: Direction) -> Int {
-  var ledge = 0
-  while peek(Game(ledge)).direction != direction { ledge += 1 }
-
-  ledge
+// Changes what's saved as another tab would, while this one is asleep and hears nothing.
+pub fn change_unheard(tab: BrowserTab, change: fn(edit Records)) {
+  var records = json.decode<Records>(tab.stored(:local, "records") else "\{}")
+  change(edit records)
+  tab.store(:local, "records", json.encode(records), is_heard: false)
+  tab.store(:local, "records-seal", "true", is_heard: false)
 }
 
 pub fn wait_for_lead_in() { wait(700ms) }
@@ -112,9 +111,6 @@ pub fn finish_game(tab: BrowserTab, ledge: Int, senses: Int) -> Game {
   twin
 }
 
-// The usual game, on ledge 11. It scores 16 of 20, and gives 5.9 bits.
-pub const usual_calls = "BBFBBFBBBBBFBBBFFFBBBB"
-
 // Makes each of these calls, which are spelled as `calls_in` reads them, and goes on after each.
 pub fn make_calls(tab: BrowserTab, letters: Str) {
   for call in calls_in(letters) {
@@ -122,10 +118,4 @@ pub fn make_calls(tab: BrowserTab, letters: Str) {
     tab.press("n")
     wait_for_lead_in()
   }
-}
-
-// The points are in the canvas's own pixels.
-pub fn colors_at(tab: BrowserTab, pixels: [Point]) -> List<TestColor> {
-  scale = tab.bounding_box(css("canvas")).width / camera.pixels_wide
-  pixels.map(pixel => tab.color_at(css("canvas"), pixel.x * scale, pixel.y * scale))
 }
