@@ -1,4 +1,5 @@
 import test_tabs { css, open_blank_tab, open_tab, wait }
+import ./helpers/layout { fits_height }
 import ./helpers/visit { load_game, start_game }
 
 with test_tabs
@@ -35,10 +36,7 @@ test "the clip and both calls are on the screen together, on a phone or a laptop
   expect not tab.overflows_horizontally(css("html"))
   tab.click("Start")
   wait(2s)
-  for target in [css("canvas"), "Backward", "Forward"] {
-    box = tab.bounding_box(target)
-    expect box.y >= 0.0 and box.y + box.height <= F64(height)
-  }
+  for target in [css("canvas"), "Backward", "Forward"] { expect fits_height(tab, target, height) }
 
   tab.click("Forward")
   expect not tab.overflows_horizontally(css("html"))
@@ -51,8 +49,7 @@ test "the mark of practice and the warning of giving up are on the screen too, w
   tab.resize(width, height)
   load_game(tab, 7)
   for target in [css(".practice"), css(".giving-up"), css("canvas"), "Backward", "Forward"] {
-    box = tab.bounding_box(target)
-    expect box.y >= 0.0 and box.y + box.height <= F64(height)
+    expect fits_height(tab, target, height)
   }
 }
 
@@ -66,7 +63,6 @@ test "the notice that nothing can be saved is on the screen too, and pushes neit
   tab.press("right")
   tab.press("n")
   for target in [css(".unsaved"), css(".practice"), css("canvas"), "Backward", "Forward"] {
-    box = tab.bounding_box(target)
-    expect box.y >= 0.0 and box.y + box.height <= F64(height)
+    expect fits_height(tab, target, height)
   }
 }

@@ -1,18 +1,11 @@
-import test_tabs { BoundingBox, BrowserTab, css, wait }
-import ./helpers/layout { is_inside }
+import test_tabs { BrowserTab, css }
+import ./helpers/layout { is_inside, scroll_list, window_box }
 import ./helpers/visit { finish_game, load_game, open_quick_tab, start_game }
 
 with test_tabs
 
-// Hovering brings the list into view, and it's then scrolled by this many pixels.
-fn scroll_list(tab: BrowserTab, pixels: F64) {
-  tab.hover(css(".history"))
-  tab.scroll_by(css(".history"), 0.0, pixels)
-  wait(500ms)
-}
-
 fn is_in_view(tab: BrowserTab, cells: Str, width: Int, height: Int) -> Bool {
-  window = BoundingBox { x: 0.0, y: 0.0, width: F64(width), height: F64(height) }
+  window = window_box(width, height)
   list = tab.bounding_box(css(".history"))
   tab.bounding_boxes(cells).all(cell => is_inside(cell, list) and is_inside(cell, window))
 }
@@ -22,7 +15,7 @@ test "on an upright phone, a row far down the list is all in view, and so are th
   tab = start_game(11)
   _ = finish_game(tab, 11, 6)
   tab.resize(390, 800)
-  scroll_list(tab, 400.0)
+  scroll_list(tab, css(".history"), 400.0)
   row = `.history tr:has([aria-label="Watch clip 12"])`
   expect tab.texts(css(row)) == ["12 10 Right Forward Forward"]
   expect is_in_view(tab, css("{row} td"), 390, 800)
@@ -39,7 +32,7 @@ test "at any size, the list shows all of every column, and its headings stay in 
   for (width, height) in sizes {
     tab.resize(width, height)
     for pixels in [400.0, 2000.0, -2000.0] {
-      scroll_list(tab, pixels)
+      scroll_list(tab, css(".history"), pixels)
       expect is_in_view(tab, css(".history th"), width, height)
       expect not tab.overflows_horizontally(css(".history, .history td, .history th button"))
     }

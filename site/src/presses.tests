@@ -3,6 +3,7 @@ import json
 import test_tabs { BoundingBox, BrowserTab, becomes_true, css, wait }
 import ./clip { Direction }
 import ./records { Records, hundred_games }
+import ./helpers/layout { fits_height }
 import ./helpers/samples { records_at }
 import ./helpers/visit {
   call_every_clip, click_slowly, open_with, saved_in, start_game, wait_for_lead_in,
@@ -80,13 +81,16 @@ test "a call's button can be pressed from the keyboard, with no pointer going do
   expect tab.is_visible("It ran backward, and you said forward.")
 }
 
+fn press_once(tab: BrowserTab, tool: Tool, spot: Spot) {
+  put_down(tab, tool, :forward, spot)
+  lift(tab, tool, :forward)
+}
+
 // Presses at one spot, and then 150 ms later at another.
 fn press_twice(tab: BrowserTab, tool: Tool, first: Spot, second: Spot) {
-  for (spot, pause) in [(first, 150ms), (second, 0ms)] {
-    put_down(tab, tool, :forward, spot)
-    lift(tab, tool, :forward)
-    wait(pause)
-  }
+  press_once(tab, tool, first)
+  wait(150ms)
+  press_once(tab, tool, second)
 }
 
 // Stet itself drops a second tap that lands on just the same spot, but a thumb isn't so exact.
@@ -121,8 +125,7 @@ test "at any size, a double tap or a double click on either call leaves its verd
       expect tab.count(css(".verdict")) == 1
 
       // On a short upright phone, all but the headline may need a scroll.
-      box = tab.bounding_box(css(if width == 320 { ".verdict h2" } else { ".verdict" }))
-      expect box.y >= 0.0 and box.y + box.height <= F64(height)
+      expect fits_height(tab, css(if width == 320 { ".verdict h2" } else { ".verdict" }), height)
       tab.press("n")
       wait_for_lead_in()
     }
@@ -149,14 +152,8 @@ test "a double tap on See your results leaves them showing, though it slips onto
   expect tab.count(css(".finding")) == 1
 
   wait(1s)
-  put_down(tab, :finger, :forward, second)
-  lift(tab, :finger, :forward)
+  press_once(tab, :finger, second)
   expect tab.is_visible("Clip 1 of 20")
-}
-
-fn press_once(tab: BrowserTab, tool: Tool, spot: Spot) {
-  put_down(tab, tool, :forward, spot)
-  lift(tab, tool, :forward)
 }
 
 test "a double tap on a listed game's Back stops at the record, though it slips onto that Back" {

@@ -1,12 +1,12 @@
 import random
 import test_tabs { BrowserTab, css, wait }
 import ./records { Records, hundred_games }
-import ./helpers/layout { is_inside }
+import ./helpers/layout { is_inside, scroll_list }
 import ./helpers/reading { no_level, rows_in, says_practice, standing_in, today }
 import ./helpers/samples { records_at }
 import ./helpers/visit {
-  continue_at, finish_game, load_game, open_quick_tab, open_with, saved_in, start_game,
-  wait_for_lead_in, wait_for_replay,
+  click_slowly, continue_at, finish_game, load_game, open_quick_tab, open_with, saved_in,
+  start_game, wait_for_lead_in, wait_for_replay,
 }
 
 with test_tabs
@@ -55,12 +55,6 @@ test "a game is dated by the player's own day, and the record leads back to its 
   expect tab.texts(css("h2")) == ["You sense time's direction at about 5.9 bits."]
 }
 
-fn scroll_list(tab: BrowserTab, pixels: F64) {
-  tab.hover(css(".games"))
-  tab.scroll_by(css(".games"), 0.0, pixels)
-  wait(500ms)
-}
-
 test "a game after the hundredth pushes the first off the list, and the whole record fits a phone" {
   set_time_limit(300s)
   tab = open_with(hundred_games())
@@ -70,9 +64,9 @@ test "a game after the hundredth pushes the first off the list, and the whole re
   expect tab.texts(css(".best")) == ["Your best, after 101 games, is 5.9 bits."]
   for (width, height) in [(320, 568), (390, 800), (600, 900), (844, 390), (1280, 800)] {
     tab.resize(width, height)
-    scroll_list(tab, -9000.0)
+    scroll_list(tab, css(".games"), -9000.0)
     expect rows_in(tab)[0].starts_with("101 {today} ")
-    scroll_list(tab, 9000.0)
+    scroll_list(tab, css(".games"), 9000.0)
     expect rows_in(tab).last()?.starts_with("2 Jan 1, 2027 ") == true
 
     chart = tab.bounding_box(css(".card:has(> .trend)"))
@@ -136,11 +130,7 @@ test "Challenge a friend gives the result that's shown, and says if that game wa
   copied_later = tab.copied() else ""
   expect copied_later.contains("at about 13 bits. Can you") and copied_later.ends_with("?ledge=12")
 
-  for _ in 0..2 {
-    wait(1s)
-    tab.click("Back")
-  }
-
+  click_slowly(tab, ["Back", "Back"])
   expect tab.has_text(css("h2"), "1.7 bits") and says_practice(tab)
 }
 
@@ -211,8 +201,7 @@ test "an old record is added to, and erasing it asks first and keeps the ledges"
   tab.click("Your record")
   saved = tab.stored(:local, "records")
   for by_key in [false, true] {
-    wait(1s)
-    tab.click("Erase my record")
+    click_slowly(tab, ["Erase my record"])
     if by_key { tab.press("escape") } else { tab.click("Cancel") }
 
     expect tab.stored(:local, "records") == saved
@@ -224,8 +213,7 @@ test "an old record is added to, and erasing it asks first and keeps the ledges"
     ]
   }
 
-  wait(1s)
-  tab.click("Erase my record")
+  click_slowly(tab, ["Erase my record"])
   tab.click("Erase")
   expect tab.has_text(css("main"), "Your record is empty.") and standing_in(tab) == [no_level]
   expect tab.stored_keys(:local)
@@ -245,11 +233,7 @@ test "a game that's being played in another tab outlasts erasing, and can still 
   tab = open_with(records_at([6]))
   other = start_game(12)
   other.click("Forward")
-  for step in ["Your record", "Erase my record", "Erase", "Back"] {
-    wait(1s)
-    tab.click(step)
-  }
-
+  click_slowly(tab, ["Your record", "Erase my record", "Erase", "Back"])
   other.click("Next clip")
   wait_for_lead_in()
   other.click("Forward")
@@ -268,8 +252,7 @@ test "asking about erasing stops a game from opening, and the question doesn't c
   wait(20s)
   expect tab.is_visible(question) and tab.count(css(".record")) == 1
   tab.click("Cancel")
-  wait(1s)
-  tab.click("Open game 1")
+  click_slowly(tab, ["Open game 1"])
   wait_for_replay()
   tab.click("Back")
   expect rows_in(tab).size == 1 and not tab.is_visible(question)

@@ -3,7 +3,7 @@ import ./bed
 import ./camera
 import ./game { Game, peek }
 import ./motion
-import ./helpers/layout { is_inside }
+import ./helpers/layout { fits_height, is_inside, window_box }
 import ./helpers/samples { calls_in, ledge_opening, tumble }
 import ./helpers/visit { load_game, open_quick_tab, start_game, wait_for_lead_in }
 
@@ -96,8 +96,7 @@ test "at any size, nothing covers a review's picture, and the way that it's runn
     canvas = tab.bounding_box(css("canvas"))
     others = tab.bounding_boxes(css("main *:not(canvas, :has(canvas))"))
     expect others.filter(box => box.overlaps(canvas)) == []
-    label = tab.bounding_box(css(".running"))
-    expect label.y >= 0.0 and label.y + label.height <= F64(height)
+    expect fits_height(tab, css(".running"), height)
   }
 }
 
@@ -111,7 +110,7 @@ fn open_phone(width: Int, height: Int) -> BrowserTab {
 // Whichever of the picture, the verdict's headline and the button that goes on isn't wholly in the
 // window, or is overlapped by something else.
 fn out_of_sight(tab: BrowserTab, width: Int, height: Int) -> List<Text> {
-  window = BoundingBox { x: 0.0, y: 0.0, width: F64(width), height: F64(height) }
+  window = window_box(width, height)
   parts: List<Text> = ["canvas", ".verdict h2", ".turn > button"]
   parts.filter(part => {
     box = tab.bounding_box(css(part))

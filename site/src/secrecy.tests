@@ -1,8 +1,8 @@
 // Until a clip is called, only its picture may tell the player anything about it.
 import test_tabs { BrowserTab, css, wait }
-import ./clip { Direction, favored }
+import ./clip { Direction }
 import ./game { Game, peek }
-import ./helpers/samples { ledge_opening }
+import ./helpers/samples { call_for, ledge_opening }
 import ./helpers/visit { advance_both, call_both, start_game }
 
 with test_tabs
@@ -99,7 +99,7 @@ test "a new clip changes only its number on the page, even if it's blank or a fl
   var twin = Game(8), kinds = Set<(Int, Direction)>()
   first = markup(tab, "body", except: ".tally")
   loop {
-    call_both(tab, edit twin, favored(peek(twin).evidence()) else Direction.forward)
+    call_both(tab, edit twin, call_for(twin, 0))
     if twin.is_over() { break }
     var ahead = copy twin
     ahead.advance()

@@ -2,6 +2,7 @@
 import test_tabs { BrowserTab, css, wait }
 import ./game
 import ./records
+import ./helpers/layout { fits_height }
 import ./helpers/reading { cannot_save, is_warned, offers_continue, rows_in, says_practice }
 import ./helpers/samples { add_game, new_year, played, records_at }
 import ./helpers/visit {
@@ -153,8 +154,7 @@ test "a record that couldn't be erased is still shown, and no later save erases 
   tab.set_storage_full(true)
   click_slowly(tab, ["Your record", "Erase my record", "Erase"])
   expect rows_in(tab).size == 1
-  notice = tab.bounding_box(css("p", text: cannot_erase))
-  expect notice.y >= 0.0 and notice.y + notice.height <= 553.0
+  expect fits_height(tab, css("p", text: cannot_erase), 553)
 
   tab.set_storage_full(false)
   click_slowly(tab, ["Back", "Start", "Forward"])

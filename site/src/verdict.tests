@@ -1,6 +1,7 @@
 import test_tabs { css }
 import ./clip { Direction }
 import ./game { Game, peek }
+import ./helpers/samples { call_for }
 import ./helpers/visit { advance_both, call_both, start_game }
 
 with test_tabs
@@ -9,8 +10,8 @@ test "a blank with some drift isn't said to be as likely either way, and doesn't
   set_time_limit(180s)
   tab = start_game(11)
   var twin = Game(11)
-  while favored(peek(twin).evidence()) is some(best) {
-    call_both(tab, edit twin, if peek(twin).evidence().abs() >= 6 { best } else { best.opposite() })
+  while peek(twin).evidence() != 0 {
+    call_both(tab, edit twin, call_for(twin, 6))
     advance_both(tab, edit twin)
   }
 

@@ -1,13 +1,12 @@
 // The unfinished game, which the first screen offers to continue.
-import json
 import test_tabs { BrowserTab, css, wait }
 import ./game { Game }
 import ./records { Records }
 import ./helpers/reading { cannot_save, is_warned, offers_continue, rows_in, says_practice, today }
 import ./helpers/samples { new_year, played, records_at }
 import ./helpers/visit {
-  advance_both, call_both, call_through, change_unheard, continue_at, finish_game, load_game,
-  open_quick_tab, open_with, start_game, wait_for_lead_in, wait_for_replay,
+  advance_both, call_both, call_through, change_unheard, click_slowly, continue_at, finish_game,
+  load_game, open_quick_tab, open_with, saved_in, start_game, wait_for_lead_in, wait_for_replay,
 }
 
 with test_tabs
@@ -72,8 +71,7 @@ test "a continued game goes on from the first clip that's still to call, and end
   expect tab.is_visible("Start") and not offers_continue(tab)
   tab.click("Your record")
   expect rows_in(tab) == ["1 {today} 16 20 5.9 bits"]
-  saved = json.decode<Records>(tab.stored(:local, "records") else "")
-  expect saved.listed[0].answers == played(11, 6).answers()
+  expect saved_in(tab).listed[0].answers == played(11, 6).answers()
 }
 
 test "a player who is warned can go back, and continue the game that they'd have given up" {
@@ -96,8 +94,7 @@ test "looking at a listed game leaves the unfinished one as it was" {
   expect tab.has_text(css("h2"), "5.9 bits") and not says_practice(tab)
   tab.click("Back")
   expect rows_in(tab).size == 2
-  wait(1s)
-  tab.click("Back")
+  click_slowly(tab, ["Back"])
   continue_at(tab, 2)
 }
 
@@ -276,8 +273,7 @@ test "once erasing has made room, the page stops saying that it can't save" {
   tab.set_storage_full(false)
   for step in ["See your results", "Your record", "Erase my record", "Erase"] {
     expect tab.is_visible(cannot_save)
-    wait(1s)
-    tab.click(step)
+    click_slowly(tab, [step])
   }
 
   expect not tab.is_visible(cannot_save)

@@ -19,14 +19,20 @@ pub fn tumble() -> Take {
   tumbling
 }
 
-// Plays a whole game, following the evidence of each clip that has at least this many bits, and
-// going against the rest.
+// The call of a player who follows the evidence of a clip that has at least `senses` bits, and goes
+// against the rest.
+pub fn call_for(game: Game, senses: Int) -> Direction {
+  evidence = peek(game).evidence()
+  best = favored(evidence) else Direction.forward
+  if evidence.abs() >= senses { best } else { best.opposite() }
+}
+
+// A whole game by that player.
 pub fn played(seed: Int, senses: Int) -> Game {
   var game = Game(seed)
   while not game.is_over() {
     game.advance()
-    best = favored(peek(game).evidence()) else Direction.forward
-    game.call(if peek(game).evidence().abs() >= senses { best } else { best.opposite() })
+    game.call(call_for(game, senses))
   }
 
   game
@@ -82,7 +88,7 @@ pub fn noisy_card(error: F64, seed: Int) -> Scorecard {
 
 pub const new_year = Date { year: 2027, month: 1, day: 1 }
 
-// Adds a whole game that follows the evidence of each clip with at least this many bits.
+// Adds a whole game by a player who senses this many bits.
 pub fn add_game(edit records: Records, ledge: Int, senses: Int) {
   add_answers(edit records, ledge, played(ledge, senses).answers())
 }

@@ -1,10 +1,10 @@
 // Opens the page and plays it, for the page tests.
 import json
 import test_tabs { BrowserTab, open_blank_tab, wait }
-import ../clip { Direction, favored }
-import ../game { Game, peek }
+import ../clip { Direction }
+import ../game { Game }
 import ../records { Records }
-import ./samples { calls_in }
+import ./samples { call_for, calls_in }
 
 // Starts a game on a ledge that's always the same, and waits until its first clip can be called.
 pub fn start_game(ledge: Int, browser: Str = "tab") -> BrowserTab {
@@ -43,7 +43,7 @@ pub fn saved_in(tab: BrowserTab) -> Records {
 
 // Changes what's saved as another tab would, while this one is asleep and hears nothing.
 pub fn change_unheard(tab: BrowserTab, change: fn(edit Records)) {
-  var records = json.decode<Records>(tab.stored(:local, "records") else "\{}")
+  var records = saved_in(tab)
   change(edit records)
   tab.store(:local, "records", json.encode(records), is_heard: false)
   tab.store(:local, "records-seal", "true", is_heard: false)
@@ -74,8 +74,8 @@ pub fn advance_both(tab: BrowserTab, edit twin: Game) {
   wait_for_lead_in()
 }
 
-// Plays to the last verdict, following the evidence of each clip that has at least this many bits,
-// and going against the rest. Returns the test's own copy of the game.
+// Plays to the last verdict, as someone who senses this many bits. Returns the test's own copy of
+// the game.
 pub fn call_every_clip(tab: BrowserTab, ledge: Int, senses: Int) -> Game {
   var twin = Game(ledge)
   call_through(tab, edit twin, game.length, senses)
@@ -85,12 +85,7 @@ pub fn call_every_clip(tab: BrowserTab, ledge: Int, senses: Int) -> Game {
 // Plays on in the same way, to the verdict on the clip with this number.
 pub fn call_through(tab: BrowserTab, edit twin: Game, last: Int, senses: Int) {
   loop {
-    best = favored(peek(twin).evidence()) else Direction.forward
-    call_both(
-      tab,
-      edit twin,
-      if peek(twin).evidence().abs() >= senses { best } else { best.opposite() },
-    )
+    call_both(tab, edit twin, call_for(twin, senses))
     if twin.card.answers.size == last { break }
     advance_both(tab, edit twin)
   }
