@@ -1,4 +1,4 @@
-import test_tabs { css, open_blank_tab, open_tab, wait }
+import test_tabs { css, open_blank_tab, wait }
 import ./helpers/layout { fits_height }
 import ./helpers/visit { load_game, start_game }
 
@@ -10,21 +10,6 @@ test "random clicks and keys never break the page" {
   tab.set_frame_rate(4)
   tab.run_random_steps(60)
   expect tab.is_visible("Forward or Backward")
-}
-
-test "a link with a mangled ledge still starts a game" {
-  tab = open_tab("/?ledge={each("waterfall", "-5", "99999999999999999999999")}")
-  tab.click("Start")
-  expect tab.is_visible("Clip 1 of 20")
-}
-
-test "a clip waits while its tab is hidden" {
-  tab = start_game(7)
-  tab.hide()
-  wait(1m)
-  tab.show()
-  wait(200ms)
-  expect (tab.value(css("progress")).to_int() else 210) < 60
 }
 
 test "the clip and both calls are on the screen together, on a phone or a laptop" {

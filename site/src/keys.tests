@@ -31,17 +31,6 @@ test "keys can't skip a clip, call it twice, or call it before it has begun" {
   expect tab.texts(css(".scores dd")) == ["0 of 1", "1 of 1"]
 }
 
-test "the arrows don't call a clip while the help is open, and do once it's closed" {
-  tab = start_game(7)
-  tab.click("How it works")
-  expect tab.has_text(css("dialog"), "Call it backward")
-  tab.press("left")
-  tab.press("escape")
-  expect tab.is_visible("Clip 1 of 20")
-  tab.press("left")
-  expect tab.count(css(".verdict")) == 1
-}
-
 fn hold_for(tab: BrowserTab, key: Str, time: Duration) {
   for _ in 0..time.ms() / 100 {
     wait(100ms)

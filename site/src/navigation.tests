@@ -1,5 +1,5 @@
 // Which screen is showing, however the player gets about.
-import test_tabs { BrowserTab, css, wait }
+import test_tabs { BrowserTab, css, open_tab, wait }
 import ./helpers/reading { is_warned, no_level, says_practice, standing_in, today }
 import ./helpers/samples { records_at, usual_calls }
 import ./helpers/visit {
@@ -83,4 +83,29 @@ test "a listed game's results stay open when another tab erases the record" {
   expect standing_in(tab) == [no_level]
   tab.click("Back")
   expect tab.has_text(css("main"), "Your record is empty.")
+}
+
+test "a link with a mangled ledge still starts a game" {
+  tab = open_tab("/?ledge={each("waterfall", "-5", "99999999999999999999999")}")
+  tab.click("Start")
+  expect tab.is_visible("Clip 1 of 20")
+}
+
+test "Play again on a listed game's results starts on a new ledge, whatever the link names" {
+  tab = open_with(records_at([6]), address: "/?ledge=11")
+  tab.click("Your record")
+  tab.click("Open game 1")
+  wait_for_replay()
+  tab.click("Play again")
+  expect tab.is_visible("Clip 1 of 20") and not says_practice(tab)
+}
+
+test "a row shows that it's opening, and doesn't open once the record has been left" {
+  tab = open_with(records_at([6]))
+  tab.click("Your record")
+  tab.click("Open game 1")
+  expect tab.attribute("Open game 1", "aria-busy") == "true"
+  tab.click("Back")
+  wait_for_replay()
+  expect tab.is_visible("Start")
 }

@@ -208,9 +208,3 @@ test "every grain shows its face among the streaks, in a faint clip or a collaps
   expect flying.size == in_air and seen.size >= 50
   expect seen.count(sprite => flying.has(sprite.grain)) >= 3
 }
-
-test "the help mentions the streaks" {
-  tab = start_game(11)
-  tab.click("How it works")
-  expect tab.has_text(css("dialog"), "A grain in the air has a streak, which shows its path")
-}

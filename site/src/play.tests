@@ -109,3 +109,12 @@ test "on a fluke, the ideal observer is wrong too, and its odds are shown" {
   expect tab.texts(css(".verdict h2")) == ["A fluke."]
   expect tab.texts(css(".verdict dd"))[2..] == [misleading.label, "Odds: {1 << bits} to 1"]
 }
+
+test "a clip waits while its tab is hidden" {
+  tab = start_game(7)
+  tab.hide()
+  wait(1m)
+  tab.show()
+  wait(200ms)
+  expect (tab.value(css("progress")).to_int() else 210) < 60
+}

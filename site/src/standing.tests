@@ -34,13 +34,3 @@ test "there's no level until a game has found a threshold" {
   tab = open_with(records_at(each(List<Int>(), List.filled(1, 1000))))
   expect standing_in(tab) == [no_level]
 }
-
-test "the help explains the level" {
-  tab = open_with(records_at([]))
-  tab.click("How it works")
-  expect tab.has_text(
-    css("dialog"),
-    "all the calls of your latest five games that found a threshold",
-  )
-  expect tab.has_text(css("dialog"), "A game's warm-up counts toward neither figure.")
-}

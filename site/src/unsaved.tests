@@ -1,16 +1,99 @@
-// What a tab does after the browser has failed to save for it.
+// What a tab does when the browser fails to save for it, and afterward.
 import test_tabs { BrowserTab, css, wait }
-import ./game
-import ./records
+import ./game { Game }
 import ./helpers/layout { fits_height }
 import ./helpers/reading { cannot_save, is_warned, offers_continue, rows_in, says_practice }
 import ./helpers/samples { add_game, new_year, played, records_at }
 import ./helpers/visit {
-  change_unheard, click_slowly, continue_at, load_game, make_calls, open_with, saved_in, start_game,
-  wait_for_lead_in,
+  advance_both, call_through, change_unheard, click_slowly, continue_at, is_stopped, load_game,
+  make_calls, open_quick_tab, open_with, saved_in, start_game, wait_for_lead_in,
 }
 
 with test_tabs
+
+test "a browser that can't save says so, and a whole game can still be played" {
+  set_time_limit(180s)
+  tab = open_with(records_at([6]))
+  load_game(tab, 12)
+  var twin = Game(12)
+  if each(false, true) {
+    call_through(tab, edit twin, 3, 12)
+    advance_both(tab, edit twin)
+  }
+
+  expect not tab.is_visible(cannot_save)
+  tab.set_storage_full(true)
+  call_through(tab, edit twin, 4, 12)
+  expect tab.is_visible(cannot_save)
+  advance_both(tab, edit twin)
+  call_through(tab, edit twin, 20, 12)
+  tab.click("See your results")
+  expect tab.has_text(css("h2"), "13 bits") and tab.is_visible(cannot_save)
+
+  tab.reload()
+  expect not offers_continue(tab)
+  expect tab.texts(css(".best")) == ["Your best, after 1 game, is 5.9 bits."]
+}
+
+test "a clip whose call couldn't be saved isn't called again, and saving later keeps the game" {
+  set_time_limit(120s)
+  tab = start_game(11)
+  tab.click("Backward")
+  tab.click("Next clip")
+  other = open_quick_tab()
+  other.visit("/")
+  continue_at(other, 2)
+
+  tab.set_storage_full(true)
+  tab.click("Forward")
+  expect tab.count(css(".verdict")) == 1
+  expect is_stopped(other, "This game can't go on here.")
+  other.reload()
+  expect not offers_continue(other)
+
+  tab.set_storage_full(false)
+  tab.click("Next clip")
+  wait_for_lead_in()
+  tab.click("Forward")
+  expect not tab.is_visible(cannot_save)
+  continue_at(other, 4)
+  expect other.texts(css(".scores dd"))[0] == "2 of 3"
+}
+
+test "a tab that can't save plays on without harming a game that another has saved since" {
+  set_time_limit(120s)
+  tab = start_game(11)
+  tab.set_storage_full(true)
+  tab.click("Backward")
+  tab.set_storage_full(false)
+  other = start_game(12)
+  other.click("Forward")
+
+  tab.click("Next clip")
+  wait_for_lead_in()
+  tab.click("Forward")
+  expect tab.count(css(".dot")) == 2 and tab.is_visible(cannot_save)
+  other.reload()
+  continue_at(other, 2)
+}
+
+test "once erasing has made room, the page stops saying that it can't save" {
+  set_time_limit(180s)
+  tab = open_with(records_at([6]))
+  load_game(tab, 12)
+  tab.set_storage_full(true)
+  var twin = Game(12)
+  call_through(tab, edit twin, 20, 12)
+  tab.set_storage_full(false)
+  for step in ["See your results", "Your record", "Erase my record", "Erase"] {
+    expect tab.is_visible(cannot_save)
+    click_slowly(tab, [step])
+  }
+
+  expect not tab.is_visible(cannot_save)
+  load_game(tab, 12)
+  expect says_practice(tab)
+}
 
 // This tab lost the first call of a game on ledge 12, and has finished it since another began a
 // game on ledge 13. There's room again, and one game was listed before all that.

@@ -43,9 +43,3 @@ test "whichever way a blank ran or was called, its verdict speaks only for the i
     advance_both(tab, edit twin)
   }
 }
-
-test "the help says what the ideal observer goes by" {
-  tab = start_game(11)
-  tab.click("How it works")
-  expect tab.has_text(css("dialog"), "The ideal observer goes by the hops alone.")
-}

@@ -1,6 +1,6 @@
 // Opens the page and plays it, for the page tests.
 import json
-import test_tabs { BrowserTab, open_blank_tab, wait }
+import test_tabs { BrowserTab, css, open_blank_tab, wait }
 import ../clip { Direction }
 import ../game { Game }
 import ../records { Records }
@@ -113,4 +113,17 @@ pub fn make_calls(tab: BrowserTab, letters: Str) {
     tab.press("n")
     wait_for_lead_in()
   }
+}
+
+// Whether the tab gives this reason, and has no button or key that makes a call or goes on.
+pub fn is_stopped(tab: BrowserTab, reason: Str) -> Bool {
+  before = (tab.stored(:local, "records"), tab.count(css(".dot")))
+  for key in ["left", "right", "n", "right"] {
+    tab.press(key)
+    wait_for_lead_in()
+  }
+
+  (tab.stored(:local, "records"), tab.count(css(".dot"))) == before
+    and tab.texts(css(".turn h2")) == [reason]
+    and tab.texts(css(".turn button")) == ["Go to the first screen"]
 }

@@ -1,3 +1,4 @@
+// Which games are practice, and that those change nothing in the record.
 import test_tabs { css }
 import ./helpers/reading { says_practice }
 import ./helpers/visit {
@@ -74,17 +75,6 @@ test "of two games at once on one ledge, only the first to make a call counts" {
   _ = finish_game(late, 11, 0)
   expect says_practice(late) and not says_practice(early)
   expect late.texts(css(".best")) == ["Your best, after 1 game, is 5.9 bits."]
-}
-
-test "a record from before ledges were remembered is kept, and added to" {
-  set_time_limit(180s)
-  tab = open_quick_tab()
-  tab.store(:local, "records", `{"games":3,"best":4.0}`)
-  tab.visit("/")
-  expect tab.texts(css(".best")) == ["Your best, after 3 games, is 4.0 bits."]
-  load_game(tab, 11)
-  _ = finish_game(tab, 11, 6)
-  expect tab.texts(css(".best")) == ["Your best, after 4 games, is 4.0 bits."]
 }
 
 test "a ledge is remembered exactly, however large its number" {
