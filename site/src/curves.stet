@@ -45,7 +45,7 @@ pub view Curves(estimate: Estimate?) {
         <g class="player">
           <polygon points={band(found)}/>
           <polyline points={corners(bits => found.likeliest.accuracy(bits)).join(" ")}/>
-          <Crossing bits={found.likeliest.threshold()} label_side={1.0}/>
+          <Crossing bits={found.bits()} label_side={1.0}/>
         </g>
       }
     </svg>

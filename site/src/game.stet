@@ -128,8 +128,9 @@ pub fn Game.advance(edit self) {
 
   var bed = copy @clip.filmed.closing()
   falls.erode(edit bed, interval, edit @rng)
-  is_blank = @card.answers.size >= clips_before_blanks and last.evidence != 0 and @rng.below(6) == 0
-  @clip = film(bed, if is_blank { 0 } else { @card.wanted() }, edit @rng)
+  may_be_blank = @card.answers.size >= clips_before_blanks and not last.is_blank()
+  wants_blank = may_be_blank and @rng.below(6) == 0
+  @clip = film(bed, if wants_blank { 0 } else { @card.wanted() }, edit @rng)
   @answer = none
 }
 

@@ -19,7 +19,7 @@ fn row_for(game: Listed) -> Row {
     player: card.player_score(),
     ideal: card.ideal_score(),
     threshold: match game.estimate() {
-      some(found) => "{rough(found.likeliest.threshold())} bits"
+      some(found) => "{rough(found.bits())} bits"
       none => "None"
     },
   }

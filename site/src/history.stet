@@ -6,18 +6,17 @@ import widgets/dialog
 import ./game { Round }
 import ./projector
 import ./review { Review }
-import ./scorecard { Outcome }
+import ./scorecard { Answer, Outcome, next_clip_number }
 
-// `place` is the round's index, and `number` is the one that the clip was played under. A blank
-// isn't one of the twenty, so it shares its number with the clip after it.
+// `place` is the round's index, and `number` is the one that the clip was played under.
 data Row { place: Int, number: Int, bits: Int, truth: Text, call: Text, outcome: Outcome }
 Row is fields.Fields
 
-fn row_for(rounds: [Round], place: Int) -> Row {
-  answer = rounds[place].answer
+fn row_for(answers: [Answer], place: Int) -> Row {
+  answer = answers[place]
   Row {
     place,
-    number: 1 + rounds[..place].count(round => round.answer.evidence != 0),
+    number: next_clip_number(answers[..place]),
     bits: answer.bits(),
     truth: answer.truth.label,
     call: answer.call.label,
@@ -27,7 +26,8 @@ fn row_for(rounds: [Round], place: Int) -> Row {
 
 pub view History(rounds: List<Round>) {
   var watching: Row? = none
-  live rows = List.filled_by(rounds.size, place => row_for(rounds, place))
+  live answers = rounds.map(round => round.answer)
+  live rows = List.filled_by(@answers.size, place => row_for(@answers, place))
   live columns = [
     data_table.actions_column("Watch", width: 48),
     data_table.column("number", "Clip", width: 76, numeric: true),
@@ -49,7 +49,7 @@ pub view History(rounds: List<Round>) {
         "outcome" => <span class="result outcome-{row.outcome.name}">{row.outcome.label}</span>
         "actions" => <button
           class="ghost icon small"
-          aria-label="Watch {if row.bits == 0 { "blank clip" } else { "clip" }} {row.number}"
+          aria-label="Watch {if row.outcome == :blank { "blank clip" } else { "clip" }} {row.number}"
           on.click={watch(row)}
         >
           <Icon name={icons.play}/>

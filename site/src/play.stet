@@ -9,7 +9,7 @@ import ./presses
 import ./projector
 import ./records { Stop }
 import ./review { Review }
-import ./scorecard { Scorecard }
+import ./scorecard { Scorecard, next_clip_number }
 import ./screen { Screen }
 import ./session
 import ./trail { Trail }
@@ -37,7 +37,7 @@ pub view Play(current: Game) {
             if current.is_over() { "See your results" } else { "Next clip" }
           </button>
         } else {
-          <Question number={current.card.answers.size + 1}/>
+          <Question number={next_clip_number(current.answers())}/>
         }
       </section>
       <section class="card tally" aria-label="The game so far">

@@ -82,7 +82,7 @@ view Comparison(progress: Progress) {
   <p class="comparison">
     <strong>{headline(progress.change)}</strong>" The five games before gave "
     if progress.earlier?.estimate is some(found) {
-      "{rough(found.likeliest.threshold())} bits, {wording.range(found)}."
+      "{rough(found.bits())} bits, {wording.range(found)}."
     } else {
       "no figure."
     }

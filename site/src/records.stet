@@ -2,7 +2,7 @@
 import json { Json }
 import time { Date }
 import ./game
-import ./scorecard { Answer, card_of }
+import ./scorecard { Answer, card_of, next_clip_number }
 import ./threshold { Estimate }
 
 const most_ledges = 200
@@ -18,9 +18,6 @@ pub fn Listed.estimate(self) -> Estimate? { threshold.estimate(card_of(@answers)
 // A game as it stood after one of its calls. `serial` tells it from any other on the same ledge.
 pub data Sitting { serial: Size, ledge: Int, is_practice: Bool, answers: List<Answer> }
 pub Sitting is Json
-
-// A blank isn't one of the twenty, so it has the same number as the clip after it.
-pub fn Sitting.next_clip(self) -> Int { card_of(@answers).answers.size + 1 }
 
 pub fn Sitting.after(self, answer: Answer) -> Sitting {
   Sitting { ..self, answers: @answers + [answer] }
@@ -59,7 +56,7 @@ pub fn Records.new() -> Records { Records {} }
 pub fn Records.lowest_threshold(self) -> F64? {
   var lowest = @best
   for row in @listed {
-    if row.estimate()?.likeliest.threshold() is some(bits) { lowest = min(bits, lowest else bits) }
+    if row.estimate()?.bits() is some(bits) { lowest = min(bits, lowest else bits) }
   }
 
   lowest
@@ -133,7 +130,7 @@ pub fn Records.go_on(edit self, seen: Sitting, answer: Answer, day: Date) -> Boo
 
   if @unfinished != seen { return false }
   now = seen.after(answer)
-  if now.next_clip() <= game.length {
+  if next_clip_number(now.answers) <= game.length {
     @unfinished = now
   } else {
     @unfinished = none

@@ -56,7 +56,7 @@ view Reopened(row: Listed) {
 }
 
 view Finding(estimate: Estimate, warm_up_calls: Int) {
-  live bits = estimate.likeliest.threshold()
+  live bits = estimate.bits()
 
   <h2 tabindex="-1" autofocus>
     "You sense time's direction at about "<strong class="player">"{rough(@bits)} bits"</strong>"."

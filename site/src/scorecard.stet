@@ -11,6 +11,9 @@ pub Answer is Json
 
 pub fn Answer.bits(self) -> Int { @evidence.abs() }
 
+// A blank is a clip with no evidence, since its hops cancel out. It isn't scored.
+pub fn Answer.is_blank(self) -> Bool { @evidence == 0 }
+
 pub fn Answer.is_right(self) -> Bool { @call == @truth }
 
 pub fn Answer.follows_evidence(self) -> Bool {
@@ -38,7 +41,7 @@ pub table Outcome | label: Str {
 pub fn Answer.outcome(self) -> Outcome {
   claim (result == :blank) == (@evidence == 0)
 
-  if @evidence == 0 { return :blank }
+  if @is_blank() { return :blank }
   match (@is_right(), @follows_evidence()) {
     (true, true) => :right
     (true, false) => :lucky
@@ -63,11 +66,15 @@ pub fn card_of(answers: [Answer]) -> Scorecard {
   card
 }
 
+// The number of the clip that follows these answers. A blank isn't one of the twenty, so it has the
+// same number as the clip after it.
+pub fn next_clip_number(answers: [Answer]) -> Int { card_of(answers).answers.size + 1 }
+
 pub fn Scorecard.record(edit self, answer: Answer) {
   claim if answer.evidence == 0 { identical(self, old self) }
   claim if answer.evidence != 0 { @answers == old @answers + [answer] }
 
-  if answer.evidence != 0 { @answers.push(answer) }
+  if not answer.is_blank() { @answers.push(answer) }
 }
 
 pub fn Scorecard.player_score(self) -> Int { @answers.count(answer => answer.is_right()) }

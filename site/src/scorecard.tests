@@ -27,3 +27,8 @@ test "reading the evidence makes the next clip fainter, and misreading it makes 
 test "a miss on a clip with no evidence doesn't make the next one easier" {
   expect card_of([right, blank]).wanted() == 6
 }
+
+test "a blank has the same number as the clip after it" {
+  answers = [right, blank, wrong]
+  expect [0, 1, 2, 3].map(calls => next_clip_number(answers[..calls])) == [1, 2, 2, 3]
+}

@@ -23,7 +23,7 @@ pub view ShareButton(finished: Game, is_practice: Bool) {
 
 fn message(finished: Game, is_practice: Bool, page: Str) -> Text {
   result = match threshold.estimate(finished.card) {
-    some(found) => "I sense time's direction at about {rough(found.likeliest.threshold())} bits."
+    some(found) => "I sense time's direction at about {rough(found.bits())} bits."
     none => "Time's direction got away from me."
   }
 

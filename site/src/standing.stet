@@ -14,7 +14,7 @@ pub view Standing(has_button: Bool = true) {
     <div>
       <h3>"Your level"</h3>
       if @current is some(found) {
-        <p class="figure player">"{rough(found.estimate.likeliest.threshold())} bits"</p>
+        <p class="figure player">"{rough(found.estimate.bits())} bits"</p>
       }
     </div>
     if has_button {

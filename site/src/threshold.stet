@@ -47,6 +47,9 @@ pub fn Observer.threshold(self) -> F64 {
 // There are eight chances in ten that the player lies between `keenest` and `dullest`.
 pub data Estimate { keenest: Observer, likeliest: Observer, dullest: Observer }
 
+// The figure that the player is given, in bits.
+pub fn Estimate.bits(self) -> F64 { @likeliest.threshold() }
+
 pub fn estimate(card: Scorecard) -> Estimate? {
   claim before pooled(cards) { cards.size == 1 and identical(cards[0], card) }
   claim last pooled returned found and identical(result, found)

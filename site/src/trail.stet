@@ -11,16 +11,16 @@ fn y_of(bits: Int) -> F64 {
   if bits == 0 { 128.0 } else { 110.0 - 12.5 * F64(bits).log2() }
 }
 
-// A clip with no evidence doesn't use up one of the game's, so each adds a place.
+// A blank isn't one of the game's clips, so each adds a place.
 fn x_of(answers: [Answer], index: Int) -> F64 {
-  places = game.length + answers.count(answer => answer.evidence == 0)
+  places = game.length + answers.count(answer => answer.is_blank())
   (left + (right - left) * F64(index) / F64(places - 1)).round_to(1)
 }
 
 fn path_through(answers: [Answer]) -> Text {
   var corners = List<Text>()
   for i, answer in answers {
-    if answer.evidence != 0 {
+    if not answer.is_blank() {
       corners.push("{x_of(answers, i)},{y_of(answer.bits()).round_to(1)}")
     }
   }

@@ -48,7 +48,7 @@ pub view Trend(listed: List<Listed>, level: Level?) {
         band_bottom = y_of(found.keenest.threshold(), @doublings)
         <g class="player">
           <rect x={left} y={band_top} width={right - left} height={band_bottom - band_top}/>
-          <Line bits={found.likeliest.threshold()} doublings={@doublings} clearance={13.0}/>
+          <Line bits={found.bits()} doublings={@doublings} clearance={13.0}/>
         </g>
       }
       for place, mark in @marks {
@@ -81,7 +81,7 @@ view Line(bits: F64, doublings: Int, clearance: F64) {
 
 // `room` is the width that each game has.
 view Whisker(mark: Mark, x: F64, doublings: Int, room: F64) {
-  live bits = mark.estimate.likeliest.threshold()
+  live bits = mark.estimate.bits()
   live radius = (room / 2.5).clamp(1.6, 4.0).round_to(1)
 
   <g class="one-game">

@@ -3,6 +3,7 @@ import ./game
 import ./navigation
 import ./presses
 import ./saving
+import ./scorecard { next_clip_number }
 import ./standing { Standing }
 import ./waterfall { Waterfall }
 
@@ -26,7 +27,7 @@ pub view Welcome() {
             aria-busy={navigation.resume.running}
             on.click={if presses.accept(event) { navigation.resume() }}
           >
-            "Continue at clip {kept.next_clip()}"
+            "Continue at clip {next_clip_number(kept.answers)}"
           </button>
           <button class="large" on.click={if presses.accept(event) { navigation.start() }}>
             "Start"
