@@ -26,8 +26,8 @@ pub fn Sitting.after(self, answer: Answer) -> Sitting {
 // Each list has its latest last.
 pub type Records {
   pub readonly games: Size = 0,
-  // The lowest threshold when a game was last added, in bits. The page shows `lowest_threshold`.
-  best: F64? = none,
+  // What `best()` gave when a game was last added, which outlasts that game's place in the list.
+  saved_best: F64? = none,
   // Those on which a clip has been called.
   pub readonly ledges: List<Int> = [],
   pub readonly listed: List<Listed> = [],
@@ -47,14 +47,14 @@ pub type Records {
     }
   }
 
-pub Records is Json
+pub Records is Json { saved_best as "best" }
 
 pub fn Records.new() -> Records { Records {} }
 
-// The player's best. One that was saved before warm-ups were left out may be beaten by a game
-// that's already listed.
-pub fn Records.lowest_threshold(self) -> F64? {
-  var lowest = @best
+// The player's best, which is their lowest threshold in bits. One that was saved before warm-ups
+// were left out may be beaten by a game that's already listed.
+pub fn Records.best(self) -> F64? {
+  var lowest = @saved_best
   for row in @listed {
     if row.estimate()?.bits() is some(bits) { lowest = min(bits, lowest else bits) }
   }
@@ -82,7 +82,7 @@ pub fn Records.begin(edit self, ledge: Int, first: Answer) -> Sitting {
     every place: Size { @is_closed(other.serial, place) }
   }
 
-  claim identical((@games, @best, @listed), (old @games, old @best, old @listed))
+  claim identical((@games, @saved_best, @listed), (old @games, old @saved_best, old @listed))
 
   if @unfinished is some(other) { @given_up.push(other.serial) }
   if @given_up.size > most_given_up { @given_up.remove(0) }
@@ -125,7 +125,7 @@ pub fn Records.go_on(edit self, seen: Sitting, answer: Answer, day: Date) -> Boo
       and (row.number, row.day, row.ledge) == (@games, day, seen.ledge)
       and row.answers == answers
   } else {
-    identical((@games, @best, @listed), (old @games, old @best, old @listed))
+    identical((@games, @saved_best, @listed), (old @games, old @saved_best, old @listed))
   }
 
   if @unfinished != seen { return false }
@@ -141,10 +141,10 @@ pub fn Records.go_on(edit self, seen: Sitting, answer: Answer, day: Date) -> Boo
 }
 
 pub fn Records.erase(edit self) {
-  claim @games == 0 and @best is none and @listed.is_empty()
+  claim @games == 0 and @saved_best is none and @listed.is_empty()
   claim identical((@ledges, @unfinished), (old @ledges, old @unfinished))
 
-  (@games, @best, @listed) = (0, none, [])
+  (@games, @saved_best, @listed) = (0, none, [])
 }
 
 // Notes the ledges of games that were never saved, so that they're practice all the same.
@@ -179,14 +179,14 @@ fn Records.add(edit self, ledge: Int, answers: [Answer], day: Date, is_practice:
   if is_practice { return }
   @games += 1
   @listed.push(Listed { number: @games, day, ledge, answers })
-  @best = @lowest_threshold()
+  @saved_best = @best()
   if @listed.size > most_listed { @listed.remove(0) }
 }
 
 // Notes a game's first call. Returns whether an earlier game had made one on this ledge.
 fn Records.note_ledge(edit self, ledge: Int) -> Bool {
   claim result == old @ledges.has(ledge)
-  claim identical((@games, @best), (old @games, old @best))
+  claim identical((@games, @saved_best), (old @games, old @saved_best))
   claim @ledges.last() == ledge
 
   // No ledge is made up, and none is forgotten unless 200 are still remembered.

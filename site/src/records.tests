@@ -15,12 +15,12 @@ pub fn hundred_games() -> Records {
 test "the best is the lowest threshold, and a game without one still counts as played" {
   var records = Records {}
   add_game(edit records, 13, 1000)
-  expect (records.games, records.best) == (1, none)
+  expect (records.games, records.saved_best) == (1, none)
   for (ledge, senses) in [(12, 12), (11, 6), (14, 20), (15, 1000)] {
     add_game(edit records, ledge, senses)
   }
 
-  expect records.games == 5 and records.best.map(rough) == "5.9"
+  expect records.games == 5 and records.saved_best.map(rough) == "5.9"
   expect records.listed.map(game => game.ledge) == [13, 12, 11, 14, 15]
 }
 
@@ -29,28 +29,28 @@ test "the latest 100 games are listed, and one that drops off still counts towar
   expect records.listed.map(game => game.number) == List.filled_by(100, i => i + 1)
   add_game(edit records, 12, 12)
   expect records.listed.map(game => game.number) == List.filled_by(100, i => i + 2)
-  expect records.games == 101 and records.best.map(rough) == "5.9"
+  expect records.games == 101 and records.saved_best.map(rough) == "5.9"
 }
 
 // Before warm-ups were left out, the page might have saved a higher best than its list now gives.
 pub fn with_saved_best(records: Records, bits: F64?) -> Records {
-  Records { ..records, best: bits }
+  Records { ..records, saved_best: bits }
 }
 
 test "a saved best is kept unless a listed game is lower, even once that game drops off the list" {
   saved = each<F64?>(none, 4.0, 127.0)
   expected = if saved == 4.0 { "4.0" } else { "5.9" }
   var records = with_saved_best(hundred_games(), saved)
-  expect records.lowest_threshold().map(rough) == expected
+  expect records.best().map(rough) == expected
   add_game(edit records, 13, 1000)
-  expect records.listed[0].number == 2 and records.lowest_threshold().map(rough) == expected
+  expect records.listed[0].number == 2 and records.best().map(rough) == expected
 }
 
 test "the numbering goes on from games that were saved before there was a list" {
   var records = json.decode<Records>(`{"games":3,"best":4.0,"ledges":[11]}`)
   add_game(edit records, 12, 12)
   expect records.listed.map(game => game.number) == [4]
-  expect (records.best, records.ledges) == (4.0, [11, 12])
+  expect (records.saved_best, records.ledges) == (4.0, [11, 12])
 }
 
 test "the last 200 ledges are remembered, and playing one again makes it the latest" {

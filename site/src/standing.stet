@@ -8,7 +8,7 @@ import ./wording { rough }
 
 pub view Standing(has_button: Bool = true) {
   live current = level_of(saving.records.listed)
-  live best = saving.records.lowest_threshold()
+  live best = saving.records.best()
 
   <section class="card standing" aria-label="Your level">
     <div>
