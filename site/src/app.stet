@@ -35,7 +35,7 @@ view Page() {
       :record(_) => <RecordScreen/>
       :listed_game(row, game, _) => <Results finished={game} origin={:listed(row)}/>
     }
-    <presses.Accepted><dialog.ConfirmDialog/></presses.Accepted>
+    <presses.GuardedConfirmDialog/>
     <toasts.ToastList/>
   </div>
 }

@@ -3,7 +3,7 @@ import fields
 import locale
 import extra/data_table
 import ./navigation
-import ./presses
+import ./presses { GuardedButton }
 import ./records { Listed }
 import ./scorecard { card_of }
 import ./wording { rough }
@@ -47,14 +47,14 @@ pub view GameList(listed: List<Listed>) {
   <data_table.Table table={@table} label="Your games" cards={false} class="games">
     view cell(row, field) {
       match field {
-        "number" => <button
+        "number" => <GuardedButton
           class="link row-link"
           aria-label="Open game {row.number}"
           aria-busy={navigation.open_listed.running and @chosen == row.number}
-          on.click={if presses.accept(event) { open(row) }}
+          on.press={open(row)}
         >
           {row.number}
-        </button>
+        </GuardedButton>
         else => "{@table.cell_text(row, field)}"
       }
     }

@@ -5,7 +5,7 @@ import ./clip { Direction }
 import ./film { Film }
 import ./game { Game }
 import ./navigation
-import ./presses
+import ./presses { GuardedButton }
 import ./projector
 import ./records { Stop }
 import ./review { Review }
@@ -29,13 +29,9 @@ pub view Play(current: Game) {
           <Stopped why={why}/>
         } else if current.answer is some(answer) {
           <Verdict answer={answer}/>
-          <button
-            class="primary large"
-            autofocus
-            on.click={if presses.accept(event) { session.move_on() }}
-          >
+          <GuardedButton class="primary large" autofocus on.press={session.move_on()}>
             if current.is_over() { "See your results" } else { "Next clip" }
-          </button>
+          </GuardedButton>
         } else {
           <Question number={next_clip_number(current.answers())}/>
         }
@@ -77,9 +73,7 @@ view Question(number: Int) {
       <Icon name={icons.triangle_alert}/>
       <span>
         "Calling this clip gives up your unfinished game for good. "
-        <button class="link" on.click={if presses.accept(event) { navigation.leave_game() }}>
-          "Go back"
-        </button>
+        <GuardedButton class="link" on.press={navigation.leave_game()}>"Go back"</GuardedButton>
       </span>
     </p>
   }
@@ -107,22 +101,23 @@ view Stopped(why: Stop) {
       <p>"A call was made in another tab, and the browser couldn't save it."</p>
     }
   }
-  <button class="primary large" on.click={if presses.accept(event) { navigation.leave_game() }}>
+  <GuardedButton class="primary large" on.press={navigation.leave_game()}>
     "Go to the first screen"
-  </button>
+  </GuardedButton>
 }
 
 view CallButton(direction: Direction, keys: shortcuts.Keys, children: view()) {
-  <button
+  <GuardedButton
     class="way-{direction.name}"
     aria-label={direction.label}
     disabled={not session.can_call}
-    on.click={if presses.is_in_time(event) and presses.accept(event) { session.call(direction) }}
+    is_call
+    on.press={session.call(direction)}
   >
     children()
     {direction.label}
     <shortcuts.KeyCaps keys={keys}/>
-  </button>
+  </GuardedButton>
 }
 
 pub view Practice() {

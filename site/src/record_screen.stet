@@ -4,7 +4,7 @@ import widgets/dialog
 import ./game_list { GameList }
 import ./level { Change, Progress }
 import ./navigation
-import ./presses
+import ./presses { GuardedButton }
 import ./saving
 import ./standing { Standing }
 import ./trend { Trend }
@@ -35,9 +35,9 @@ pub view RecordScreen() {
     <section class="panel finding">
       <header class="row">
         <h2 tabindex="-1" autofocus>"Your record"</h2>
-        <button class="end" on.click={if presses.accept(event) { navigation.close_record() }}>
+        <GuardedButton class="end" on.press={navigation.close_record()}>
           <Icon name={icons.arrow_left}/>"Back"
-        </button>
+        </GuardedButton>
       </header>
       <Standing has_button={false}/>
       if level.progress_of(@listed) is some(found) { <Comparison progress={found}/> }
@@ -64,9 +64,9 @@ pub view RecordScreen() {
         if @could_not_erase {
           <p class="not-erased" role="alert">"This browser couldn't erase your record."</p>
         }
-        <button class="ghost erase" on.click={if presses.accept(event) { ask_to_erase() }}>
+        <GuardedButton class="ghost erase" on.press={ask_to_erase()}>
           <Icon name={icons.trash_2}/>"Erase my record"
-        </button>
+        </GuardedButton>
       }
     </div>
   </main>

@@ -6,7 +6,7 @@ import ./game { Game }
 import ./history { History }
 import ./navigation
 import ./play { Practice, Scores }
-import ./presses
+import ./presses { GuardedButton }
 import ./records { Listed }
 import ./share { ShareButton }
 import ./standing { Standing }
@@ -33,9 +33,9 @@ pub view Results(finished: Game, origin: Origin) {
       }
       <Scores card={finished.card}/>
       <div class="row">
-        <button class="primary large" on.click={if presses.accept(event) { navigation.start() }}>
+        <GuardedButton class="primary large" on.press={navigation.start()}>
           "Play again"
-        </button>
+        </GuardedButton>
         <ShareButton finished={finished} is_practice={@is_practice}/>
       </div>
     </section>
@@ -49,9 +49,9 @@ pub view Results(finished: Game, origin: Origin) {
 view Reopened(row: Listed) {
   <header class="row">
     <p class="eyebrow">"Game {row.number} · {locale.date(row.day)}"</p>
-    <button class="end" on.click={if presses.accept(event) { navigation.open_record() }}>
+    <GuardedButton class="end" on.press={navigation.open_record()}>
       <Icon name={icons.arrow_left}/>"Back"
-    </button>
+    </GuardedButton>
   </header>
 }
 

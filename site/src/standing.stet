@@ -2,7 +2,7 @@
 import icons { Icon }
 import ./level { level_of }
 import ./navigation
-import ./presses
+import ./presses { GuardedButton }
 import ./saving
 import ./wording { rough }
 
@@ -18,9 +18,9 @@ pub view Standing(has_button: Bool = true) {
       }
     </div>
     if has_button {
-      <button on.click={if presses.accept(event) { navigation.open_record() }}>
+      <GuardedButton on.press={navigation.open_record()}>
         <Icon name={icons.chart_line}/>"Your record"
-      </button>
+      </GuardedButton>
     }
     <p class="spread">
       if @current is some(found) {

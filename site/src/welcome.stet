@@ -1,7 +1,7 @@
 // The first screen.
 import ./game
 import ./navigation
-import ./presses
+import ./presses { GuardedButton }
 import ./saving
 import ./scorecard { next_clip_number }
 import ./standing { Standing }
@@ -22,22 +22,18 @@ pub view Welcome() {
       </p>
       if saving.unfinished is some(kept) {
         <div class="row">
-          <button
+          <GuardedButton
             class="primary large"
             aria-busy={navigation.resume.running}
-            on.click={if presses.accept(event) { navigation.resume() }}
+            on.press={navigation.resume()}
           >
             "Continue at clip {next_clip_number(kept.answers)}"
-          </button>
-          <button class="large" on.click={if presses.accept(event) { navigation.start() }}>
-            "Start"
-          </button>
+          </GuardedButton>
+          <GuardedButton class="large" on.press={navigation.start()}>"Start"</GuardedButton>
         </div>
         <p class="muted">"The first call of a new game gives up your unfinished one."</p>
       } else {
-        <button class="primary large" on.click={if presses.accept(event) { navigation.start() }}>
-          "Start"
-        </button>
+        <GuardedButton class="primary large" on.press={navigation.start()}>"Start"</GuardedButton>
         <p class="muted">"There are {game.length} clips, and it takes about three minutes."</p>
       }
       <Standing/>
