@@ -5,6 +5,8 @@
 :root {
   --radius: 10px;
   --surface: #111827;
+  --prose-gray: #ced5e1;
+  --warning-red: #ff8a80;
   --font-heading: "Iowan Old Style", "Palatino Linotype", Palatino, Charter, Georgia, serif;
 
   /* Evidence for forward is amber wherever it's shown, and evidence for backward is violet. */
@@ -99,27 +101,27 @@ h2, h3, p { margin: 0 }
 .way-backward { color: var(--backward) }
 
 .outcome-right { --outcome: #6fdca4 }
-.outcome-wrong { --outcome: #ff8a80 }
+.outcome-wrong { --outcome: var(--warning-red) }
 .outcome-lucky, .outcome-fooled { --outcome: #7cc8f0 }
 .outcome-blank { --outcome: #aab3c2 }
 
 .page .card { border: 1px solid #ffffff1c; border-radius: 14px; background: var(--surface); padding: 1.25rem }
 .eyebrow { color: var(--muted-foreground); font-size: 0.75rem; letter-spacing: 0.08em; text-transform: uppercase }
+:is(.welcome, .finding) > p:not(.muted) { color: var(--prose-gray); font-size: 1.05rem; line-height: 1.55 }
 button.large { min-height: 3rem; font-size: 1.05rem }
 
 .welcome { align-self: center; gap: 1.1rem }
 .welcome h2 { font-size: clamp(1.9rem, 4vw, 2.6rem) }
 .welcome .row button { flex: auto }
-.welcome > p:not(.muted) { color: #ced5e1; font-size: 1.05rem; line-height: 1.55 }
 
 .practice { display: flex; align-items: center; gap: 0.6rem; font-size: 0.8rem; line-height: 1.25 }
 .practice .badge { flex: none }
 
-.giving-up { display: flex; align-items: center; gap: 0.5rem; color: #ff8a80; font-size: 0.875rem; line-height: 1.25 }
+.giving-up { display: flex; align-items: center; gap: 0.5rem; color: var(--warning-red); font-size: 0.875rem; line-height: 1.25 }
 .giving-up svg { flex: none }
 .giving-up button { font: inherit; text-decoration: underline }
 
-.unsaved { margin-block: -0.4rem; color: #ff8a80; font-size: 0.8rem }
+.unsaved { margin-block: -0.4rem; color: var(--warning-red); font-size: 0.8rem }
 
 /* The question and the verdict take the same room, so that nothing below them jumps. */
 .turn { display: flex; flex-direction: column; gap: 0.9rem; min-height: 20.5rem }
@@ -161,9 +163,20 @@ button.large { min-height: 3rem; font-size: 1.05rem }
 .chart svg { width: 100%; height: auto; overflow: visible }
 .chart text { fill: var(--muted-foreground); font-size: 10px }
 .chart .level { text-anchor: end; dominant-baseline: central }
+.chart .tick { text-anchor: middle }
 .chart .rule { stroke: #ffffff14 }
 .chart polyline { fill: none; stroke-width: 1.5; stroke-linejoin: round }
 .trail polyline { stroke: #ffffff40 }
+
+/* Each group in a chart is drawn in the color of whoever it's about. */
+.ideal { --outcome: #cbd5e1 }
+.player { --outcome: #6fdca4 }
+.one-game { --outcome: #7cc8f0 }
+.ideal, .player, .one-game { --inside: var(--outcome); color: var(--outcome) }
+.chart g :is(polygon, rect) { fill: currentColor; fill-opacity: 0.14 }
+.chart g circle { fill: currentColor }
+.chart g line { stroke: currentColor }
+.chart g text { fill: currentColor; font-weight: 600; dominant-baseline: central }
 
 /* A call that was true is a solid dot and any other is a ring, so color isn't the only sign. */
 .dot { fill: var(--inside, var(--surface)); stroke: var(--outcome); stroke-width: 1.6 }
@@ -186,7 +199,7 @@ button.large { min-height: 3rem; font-size: 1.05rem }
 .standing > p { grid-column: 1 / -1 }
 .standing h3 { color: var(--muted-foreground); font-size: 0.75rem; font-weight: 400; letter-spacing: 0.08em; text-transform: uppercase }
 .standing .figure { font-family: var(--font-heading); font-size: 2.3rem; line-height: 1.2 }
-.standing .spread { margin-top: 0.25rem; color: #ced5e1 }
+.standing .spread { margin-top: 0.25rem; color: var(--prose-gray) }
 .standing .best { margin-top: 0.4rem; font-size: 0.8rem }
 
 /* The results. */
@@ -195,7 +208,6 @@ button.large { min-height: 3rem; font-size: 1.05rem }
 .finding { align-self: center; gap: 1.1rem }
 .finding h2 { font-size: clamp(1.9rem, 4vw, 2.9rem); outline: none }
 .finding h2 strong { font-weight: inherit; white-space: nowrap }
-.finding > p:not(.muted) { color: #ced5e1; font-size: 1.05rem; line-height: 1.55 }
 .finding .facts { max-width: 23rem }
 .finding button.large { padding-inline: 1.5rem }
 
@@ -208,34 +220,11 @@ button.large { min-height: 3rem; font-size: 1.05rem }
   .results > .standing > p:only-of-type { grid-row: 1 / 3; margin: 0 }
 }
 
-.ideal { --outcome: #cbd5e1; --inside: var(--outcome); color: var(--outcome) }
-.player { --outcome: #6fdca4; --inside: var(--outcome); color: var(--outcome) }
-
-.curves .tick { text-anchor: middle }
 .curves polyline { stroke: currentColor; stroke-width: 2 }
-.curves polygon { fill: currentColor; fill-opacity: 0.14 }
-.curves circle { fill: currentColor }
-.curves g line { stroke: currentColor; stroke-dasharray: 2 3 }
-.curves g text { fill: currentColor; font-weight: 600; text-anchor: middle; dominant-baseline: central }
+.curves g line { stroke-dasharray: 2 3 }
+.curves g text { text-anchor: middle }
 
 .results .card { min-width: 0 }
-.results .card:has(.history) { container: list / inline-size; padding: 0.5rem 0.75rem }
-.results .history { max-height: 19.6rem; margin: 0; padding-inline-end: 0 }
-.result { color: var(--outcome) }
-
-/* Where the columns' own widths won't fit, they share what there is, and a heading's arrow goes under it. */
-@container list (width < 566px) {
-  .results .history { margin-inline: -0.5rem; padding-inline: 0 }
-  .history table { width: 100%; min-width: 0; font-size: min(4.1cqi, 0.875rem) }
-  .history :is(th, td) { padding-inline: 0.3em; font-size: inherit }
-  .history th { width: 21% }
-  .history th:nth-child(-n + 3) { width: 11% }
-  .history th:nth-child(4) { width: 25% }
-  .history th button { flex-direction: column; align-items: start; gap: 0; height: auto; margin: 0; padding: 0; font-size: inherit }
-  .history th.numeric button { align-items: end }
-  .history td:first-child { padding-inline: 0 }
-  .history td button { width: 100%; min-width: 0 }
-}
 
 /* The record. */
 .record { align-items: start }
@@ -243,9 +232,19 @@ button.large { min-height: 3rem; font-size: 1.05rem }
 .comparison strong { color: var(--foreground); font-weight: 600 }
 .record .panel { grid-template-columns: minmax(0, 1fr) }
 .record .erase { justify-self: end; color: var(--muted-foreground) }
-.not-erased { color: #ff8a80; text-align: end }
+.not-erased { color: var(--warning-red); text-align: end }
 .record .empty { display: grid; place-content: center; min-height: 8.6rem; color: var(--muted-foreground); text-align: center }
-.record .listing { container: games / inline-size; padding: 0.5rem 0.75rem }
+
+.trend .player line { stroke-width: 2 }
+.trend .ideal line { stroke-dasharray: 4 3 }
+.trend .one-game line { stroke-opacity: 0.5; stroke-linecap: round }
+.trend li:not(.one-game)::before { width: 1rem; height: 0; border-width: 2px 0 0; border-radius: 0; background: none }
+.trend li.ideal::before { border-style: dashed }
+
+/* The list of clips, and the list of games. */
+.results .listing { container: list / inline-size; padding: 0.5rem 0.75rem }
+.results .history { max-height: 19.6rem; margin: 0; padding-inline-end: 0 }
+.result { color: var(--outcome) }
 .record .games { max-height: min(37.5rem, 80dvh); margin: 0 }
 .games table { width: 100%; min-width: 0; table-layout: fixed }
 .games th { white-space: normal }
@@ -256,22 +255,18 @@ button.large { min-height: 3rem; font-size: 1.05rem }
 .games th:nth-child(5) { width: 23% }
 .games .row-link { color: var(--primary); font-size: inherit; text-decoration: underline; text-underline-offset: 0.2em }
 
-.one-game { --outcome: #7cc8f0; --inside: var(--outcome); color: var(--outcome) }
-.trend .tick { text-anchor: middle }
-.trend rect { fill: currentColor; fill-opacity: 0.14 }
-.trend circle { fill: currentColor }
-.trend g line { stroke: currentColor }
-.trend g text { fill: currentColor; font-weight: 600; dominant-baseline: central }
-.trend .player line { stroke-width: 2 }
-.trend .ideal line { stroke-dasharray: 4 3 }
-.trend .one-game line { stroke-opacity: 0.5; stroke-linecap: round }
-.trend li:not(.one-game)::before { width: 1rem; height: 0; border-width: 2px 0 0; border-radius: 0; background: none }
-.trend li.ideal::before { border-style: dashed }
-
-@container games (width < 566px) {
-  .record .games { margin-inline: -0.5rem; padding-inline: 0 }
-  .games table { font-size: min(4.1cqi, 0.875rem) }
-  .games :is(th, td) { padding-inline: 0.3em; font-size: inherit }
+/* Where the columns' own widths won't fit, they share what there is, and a heading's arrow goes under it. */
+@container list (width < 566px) {
+  .results :is(.history, .games) { margin-inline: -0.5rem; padding-inline: 0 }
+  .listing table { width: 100%; min-width: 0; font-size: min(4.1cqi, 0.875rem) }
+  .listing :is(th, td) { padding-inline: 0.3em; font-size: inherit }
+  .history th { width: 21% }
+  .history th:nth-child(-n + 3) { width: 11% }
+  .history th:nth-child(4) { width: 25% }
+  .history th button { flex-direction: column; align-items: start; gap: 0; height: auto; margin: 0; padding: 0; font-size: inherit }
+  .history th.numeric button { align-items: end }
+  .history td:first-child { padding-inline: 0 }
+  .history td button { width: 100%; min-width: 0 }
 }
 
 /* The clip is as large as the window's height allows. */
@@ -282,7 +277,7 @@ dialog.confirm h2 { margin-bottom: 0.6rem }
 
 /* How it works. */
 dialog.help { width: min(100vw - 1rem, 40rem); max-width: none }
-.help p { margin-block: 0.75rem; color: #ced5e1; line-height: 1.55 }
+.help p { margin-block: 0.75rem; color: var(--prose-gray); line-height: 1.55 }
 
 .examples { display: grid; grid-template-columns: repeat(3, 1fr); gap: 0.75rem }
 .examples figure { margin: 0 }

@@ -6,14 +6,22 @@ const scene_left = -10.0
 const scene_right = 90.0
 const scene_top = 50.0
 
+data Ridge { height: F64, phase: F64, color: Str, has_pines: Bool }
+
+// The farthest is first, since each is painted over the last.
+const ridges = [
+  Ridge { height: 29.0, phase: 0.4, color: "#7a5c7e", has_pines: false },
+  Ridge { height: 25.0, phase: 2.9, color: "#4c476b", has_pines: false },
+  Ridge { height: 20.5, phase: 5.1, color: "#283350", has_pines: true },
+  Ridge { height: 15.5, phase: 1.3, color: "#17263a", has_pines: true },
+]
+
 pub fn paint_land(pen: CanvasRenderingContext2D) {
   paint_sky(pen)
-  paint_ridge(pen, height: 29.0, phase: 0.4, color: "#7a5c7e")
-  paint_ridge(pen, height: 25.0, phase: 2.9, color: "#4c476b")
-  paint_ridge(pen, height: 20.5, phase: 5.1, color: "#283350")
-  paint_pines(pen, height: 20.5, phase: 5.1, color: "#283350")
-  paint_ridge(pen, height: 15.5, phase: 1.3, color: "#17263a")
-  paint_pines(pen, height: 15.5, phase: 1.3, color: "#17263a")
+  for ridge in ridges {
+    paint_ridge(pen, ridge)
+    if ridge.has_pines { paint_pines(pen, ridge) }
+  }
 }
 
 pub fn paint_bedrock(pen: CanvasRenderingContext2D) {
@@ -44,42 +52,32 @@ fn paint_sky(pen: CanvasRenderingContext2D) {
   pen.fill()
 }
 
-fn ridge_y(x: F64, height: F64, phase: F64) -> F64 {
-  height
-    + 1.9 * (x * 0.09 + phase).sin()
-    + 0.9 * (x * 0.23 + 2.0 * phase).sin()
-    + 0.25 * (x * 0.7 + 3.0 * phase).sin()
+fn Ridge.y_at(self, x: F64) -> F64 {
+  @height
+    + 1.9 * (x * 0.09 + @phase).sin()
+    + 0.9 * (x * 0.23 + 2.0 * @phase).sin()
+    + 0.25 * (x * 0.7 + 3.0 * @phase).sin()
 }
 
-fn paint_ridge(
-  pen: CanvasRenderingContext2D,
-  height: F64 = 0.0,
-  phase: F64 = 0.0,
-  color: Str = "",
-) {
-  pen.fill_style = color
+fn paint_ridge(pen: CanvasRenderingContext2D, ridge: Ridge) {
+  pen.fill_style = ridge.color
   pen.begin_path()
   pen.move_to(scene_left, 0)
   for step in 0..=100 {
     x = scene_left + F64(step)
-    pen.line_to(x, ridge_y(x, height, phase))
+    pen.line_to(x, ridge.y_at(x))
   }
 
   pen.line_to(scene_right, 0)
   pen.fill()
 }
 
-fn paint_pines(
-  pen: CanvasRenderingContext2D,
-  height: F64 = 0.0,
-  phase: F64 = 0.0,
-  color: Str = "",
-) {
-  pen.fill_style = color
+fn paint_pines(pen: CanvasRenderingContext2D, ridge: Ridge) {
+  pen.fill_style = ridge.color
   pen.begin_path()
   for tree in 0..64 {
     x = 10.0 + F64(tree) + scatter(tree)
-    foot = ridge_y(x, height, phase) - 0.4
+    foot = ridge.y_at(x) - 0.4
     tall = 1.2 + 1.8 * scatter(tree + 100)
     pen.move_to(x - tall * 0.22, foot)
     pen.line_to(x, foot + tall)

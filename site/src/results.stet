@@ -42,7 +42,7 @@ pub view Results(finished: Game, origin: Origin) {
     <Standing/>
     <section class="card"><Curves estimate={@estimate}/></section>
     <section class="card"><Trail answers={finished.answers()}/></section>
-    <section class="card"><History rounds={finished.rounds}/></section>
+    <section class="card listing"><History rounds={finished.rounds}/></section>
   </main>
 }
 
