@@ -29,9 +29,7 @@ pub view Play(current: Game) {
           <Stopped why={why}/>
         } else if current.answer is some(answer) {
           <Verdict answer={answer}/>
-          <GuardedButton class="primary large" autofocus on.press={session.move_on()}>
-            if current.is_over() { "See your results" } else { "Next clip" }
-          </GuardedButton>
+          <MoveOnButton is_last={current.is_over()}/>
         } else {
           <Question number={next_clip_number(current.answers())}/>
         }
@@ -84,6 +82,14 @@ view Question(number: Int) {
   <p class="muted hint">
     "Grains would rather fall than climb, and they drift with the current (›)."
   </p>
+}
+
+// Keep the Game out of this button's label. If markup that's passed to a view names one, Stet
+// builds its random numbers in a slower form, and finding a clip takes half as long again.
+view MoveOnButton(is_last: Bool) {
+  <GuardedButton class="primary large" autofocus on.press={session.move_on()}>
+    if is_last { "See your results" } else { "Next clip" }
+  </GuardedButton>
 }
 
 view Stopped(why: Stop) {
