@@ -1,229 +1,259 @@
 # Forward or Backward
 
-A game about sensing the direction of time. Grains hop about beneath a waterfall, wearing a ledge
-back into a pool. You see a short close-up, played forward or backward, and call which. The clips get
-fainter as you read them well, and after twenty the page estimates how little evidence you need,
-beside an ideal observer who knows the chance of every hop.
+This is a game that finds how little change you need to sense the direction of time. Grains hop about
+beneath a waterfall, wearing a ledge back into a pool. You watch a short close-up, played forward or
+backward, and call which it was.
 
-Press Start, and call each clip with the buttons or the ← and → keys. R plays it again, and N or
-Enter goes on. After a call you can scrub through the clip, reverse it, and see what each hop was
-worth. A link with `?ledge=7` starts on that ledge, so a friend gets your clips for as long as they
-make your calls.
+A grain would rather fall than climb, so each hop is *evidence* of which way the clip is running. The
+page knows the chance of every hop, and counts that evidence in *bits*, each of which doubles the odds.
+The clips get fainter as you read them well. After twenty, the page tells you your *threshold*, which is
+the evidence at which you're right three times in four. It compares you with an *ideal observer*, who
+always calls the way that the evidence points.
 
-A game is *practice* if this browser called any clip on its ledge in an earlier game, finished or not.
-The page says so, as does the text that Challenge a friend copies, and it changes nothing in your
-record. The last 200 ledges that you played are remembered.
+## Running it, and playing a game
 
-It's written in Stet, whose pages are experimental. It has been tried only in Chromium.
+The page is written in Stet. Run these from the project's top:
 
     stet run --watch                  # serves it at http://127.0.0.1:8080
     stet prove --thorough             # proves the claims
     stet test --thorough --scripts    # runs the tests, which need Node 22.15 and Chromium
     stet release                      # writes the site to site/dist
 
-## Streaks
+To try a game, start the first of those, and open <http://127.0.0.1:8080/?ledge=11>.
 
-In every clip, a grain that's in the air has a soft streak in its own color, which follows its path
-and fades with distance from it. A grain at rest has none, and nor does the first screen's waterfall.
+1. Press Start. The camera moves in, and grains leap out of the pool and up onto the ledge. Watch again,
+   or the R key, plays the clip once more.
+2. Press Backward, or the ← key. (Forward is the → key.) The page says "Right.", and explains: "On balance,
+   the grains climbed 170 steps and drifted 11 hops against the current, which makes 181 bits for backward."
+3. The clip now plays as a *review*, which you can scrub through or reverse, to see what each hop was worth.
+4. Press Next clip, N or Enter, and call the second clip. Its verdict says that it held only 84 bits.
 
-- **It reaches as far ahead of the grain as behind,** a tenth of a second each way. A tail alone would
-  either make a reversed clip's frames differ from the forward one's, or give its direction away.
-- **It's part of the frame,** so it stays when you pause or scrub.
-- **It's painted under every grain's face,** and under a review's arrows and figures. It covers the dark
-  outline of a grain that's in the air, so that the two join.
-- **A short one is broad, and a long one tapers.** With more than four grains in the air they're all
-  fainter, so that a collapse doesn't smear.
+A game takes about three minutes. Its results give your threshold and list every clip, and Challenge a
+friend copies your result with a link to the same ledge. Your record keeps your games, in this browser.
 
-## The warm-up
+## What is proved, and what is only tested
 
-Newcomers often miss the first clips while they learn, and the calls can't show who was still learning.
-So there's one simple rule. Leaving out blanks, find a game's first three calls running that follow the
-evidence. If they begin by clip 6, the calls before them are its *warm-up*. Otherwise it has none.
+A proof covers every game that could be played, and a test covers only the ones that it tries.
 
-The threshold is worked out from the calls after the warm-up, and the level and progress leave out each
-game's own. Results with a threshold say how long it was, if there was one. The clips, the scores and the
-list of clips take no notice of it. The rule has its limits:
+**The game's logic is mostly proved.** The proofs cover a clip's frames and grains, the counting of its
+evidence, which way the difficulty moves, which calls count, and what a call does to the record.
 
-- **Someone who needs more than five clips to learn has no warm-up,** so all their early misses count,
-  and they may get a poor threshold or none.
-- **Three lucky calls end a warm-up,** and any misses after them count.
-- **It also leaves out real misses,** which flatters a player who finds the first clips hard. A simulated
-  one who needs 67 bits throughout is typically told 58, and would be told 69 without the rule.
+**What you see is only tested,** since no proof says what the page draws. Tests play whole games, and
+read back the figures, the charts and the canvas's pixels. The fairness of the coins, the accuracy of
+your threshold, the handling of presses and the use of the browser's storage are only tested too.
 
-## Your record
+**A few things are checked as the page runs,** and most proofs don't rule out a crash or a search that
+never ends. The page checks that each replayed hop is allowed. It also searches until it finds a clip
+that has the right evidence and leaves the ledge's lip where it was.
 
-- **The record** lists your latest 100 finished games, newest first and without practice, and charts
-  their thresholds. A row opens that game's results. A game that drops off the list, or was played
-  before there was one, still counts toward your best and your count, and so toward the numbering.
-- **Your best** is your lowest threshold. Games that were listed before there were warm-ups follow that
-  rule too, and a best that was saved then is kept unless one of them is now lower.
-- **Your level** is worked out as one game's threshold is, from the calls of the latest five listed games
-  that found a threshold, or as many as there are. Practice, warm-ups and blanks never change it.
-- **Progress** compares it with the level of the five such games before, once there are ten. You're
-  keener or duller only if the two ranges neither overlap nor touch.
-- **An unfinished game** is kept from its first call, and Continue goes on from the first clip that
-  you haven't called. Only one is kept. The first call of another gives it up for good, after a warning.
-- **A call is final.** A tab whose game has gone on elsewhere, or been given up, takes no more calls.
-- **Erase my record** asks first, and asking stops any listed game that's still opening. It keeps the
-  remembered ledges and any unfinished game. If the browser won't erase the record, the page says so,
-  and goes on showing it.
-- **If the browser can't save,** the page says so, and you can still play a whole game. Once there's
-  room, that tab's next call saves all that it couldn't. But if another tab has saved first, a game that
-  lost a call stays unsaved, and isn't listed. The tab's next game is kept like any other, and its first
-  saved call, or erasing, makes the lost game's ledge practice.
+Each rule below says how much of it is proved. One that names no proof has none.
 
-A game is dated by your own calendar when you make its last call. Only its answers are saved, so
-Continue and opening a row find its clips again, which takes up to a few seconds. A full record is about
-120 KB.
+## The rules
 
-## Limits
+### Evidence
 
-- **A browser that's killed,** and not closed, may lose its last minute of saves. A finished game can
-  then be gone from the record, and be offered to continue from a clip whose answer you've seen.
-- **Two tabs that call within a few milliseconds** of each other could both be heard, since a browser
-  has no lock on its storage.
-- **A damaged record is dropped without a word.** The page opens as if new, and no ledge is practice.
-  If storage is cleared during a game, the page wrongly says that it was continued in another tab.
-- **The version of the page from before the record** drops the list and the unfinished game at its first
-  call. This one then says that those games were played before there was a list.
-- **A ledge may not be practice if none of its calls could be saved.** Only that tab remembers it until
-  it next saves, so a reload before then forgets it.
-- **A review may never show what a hop was worth,** where hops crowd together. The total still counts it.
-- **In a collapse, one grain can hide another,** for a fifth of a second or so.
-- **With large text, a clip that's watched from the results can run off a phone,** along with Close and
-  Reverse it. A tap outside closes it.
-- **N or Enter doesn't always go on.** Enter does nothing once you've clicked the scrubber or the picture,
-  and N does nothing on a Russian keyboard. Next clip still works.
+A nudged grain hops to the next column only if some number of coin flips all come up heads. It needs one
+more flip for each *step* (half a grain) that it has to climb, and the current is worth a step. So a hop
+is exactly 2ⁿ times as likely as the hop that undoes it, where n is the steps that it falls, plus one
+with the current or minus one against it.
 
-## What the owner has settled
+To make a clip, the game runs this simulation many times, with the water frozen and only the grains of one
+short stretch moving. It chooses a run that has about the evidence it wants, which is the *take*. If the
+ledge is too worn to give that much, the game goes on from a fresh one.
 
-- **Only one game is kept,** so two games at once can't both go on.
-- **A game that lost a call can't be continued until a later save succeeds,** since that would call clips
-  twice. If the browser fills up partway through a game, you can still play it to the end in that tab,
-  but not after a reload or in another tab. Its ledge stays practice.
-- **Ranges that are shown as touching do touch.** One that ends at 1.68 and one that starts at 1.72 are
-  no clear change. That can happen only below about 2 bits.
-- **A replayed ledge is practice.** A best that was saved before that rule is kept.
-- **A lucky guesser may get a threshold.** About one game of pure guesses in six is accepted. Of 1,000
-  that were simulated, 135 were given one, typically near 90 bits.
-- **The waterfall may pour at a pothole.** The lip is the first column that has lost two grains, and in
-  about one game in 500 that's far upstream. The evidence is still exact.
-- **The [hints that remain](#hints-that-the-evidence-doesnt-count) are accepted,** and so is how flukes and blanks are chosen and scored.
+- **Every hop has a possible reverse,** so the water could have made any reversed clip. It's proved that
+  the reverse is allowed, puts the same grain back and needs only a finite number of heads, and that only
+  the coins decide whether a nudged grain hops. It's only tested that the coins are fair, and that every
+  gap is nudged equally often both ways.
+- **A hop's evidence is the flips that its reverse needs, less its own.** A clip's is the sum for its hops
+  as they're shown, and reversing it changes only the sign. This is proved.
+- **The evidence is right as often as its odds say.** The ideal observer goes by the hops alone, and ignores
+  the grains' colors and which end is the likelier start. Left to itself, a 2-bit clip in a settled pool would
+  point the right way little more than half of the time, and not 80%. So the game asks for *flukes*, which
+  are real runs whose evidence points the wrong way, at just the right odds. It's proved that the check on a
+  take would pass its reverse too, so it turns no fluke away. The odds are only tested, at 1 to 4 bits.
+- **A review accounts for the clip's evidence.** It's proved to count each hop in the order shown, from zero
+  to the clip's evidence. Its drift is proved to be the hops with the current less those against it, and
+  to add up with its fall to that evidence. It's only tested that the fall is the height that the grains lost.
 
-## How evidence is counted
+### A game
 
-A nudged grain hops to the next column only if some number of coin flips all come up heads, and it
-needs one more flip for each step (half a grain) that it has to climb. The current is worth a step.
-So a hop is exactly 2ⁿ times as likely as the hop that undoes it, where n is the steps that it falls,
-plus one with the current or minus one against it. That's its evidence in bits, and a clip's is the
-sum of its hops'. The ideal observer calls the way that the sum points.
-
-The brief left these open:
-
-- **The ideal observer goes by the hops alone.** It has no view on which end of a clip is the likelier
-  start, and it ignores the grains' colors. In a settled pool that would make it overconfident: left
-  to itself, a 2-bit clip points the right way little more than half of the time, and not 80%. So the game asks
-  for *flukes*, whose evidence points the wrong way, at just the odds that the evidence gives. Every
-  clip is still a real run of the simulation.
-- **A fluke is scored by the truth,** for you and the ideal observer alike. But the next clip's
-  difficulty and your threshold go by whether you followed the evidence.
-- **Your threshold** is the evidence at which you're right three times in four. Twenty calls place it
-  only to within a factor of two or so, and the page gives that range.
-- **A clip with no evidence doesn't count for you either,** and isn't one of the twenty. It has the
-  same number as the clip after it.
-- **When the ledge is too worn** to give the evidence that's wanted, the game goes on from a fresh one.
-- **While a clip is filmed,** the water is frozen, and only the grains in one short stretch move.
-
-## The rules, and how each is checked
-
-To make a clip, the game runs the simulation many times, and chooses one run that has about the evidence
-it wants. That's the *take*. A coin then decides which way it's played.
-
-Three gaps apply to many of the rules:
-
-- **No proof says what the page draws.** Tests play whole games, and read back the figures, the charts
-  and the canvas's pixels.
-- **No proof says that a save lasts.** If the browser is killed, or what it saved is damaged, games can be
-  lost and clips called again.
-- **Most proofs don't rule out a crash, or a search that never ends.** Some things are checked as the
-  page runs: that each replayed hop is allowed, and that each take has the right evidence and leaves the
-  lip where it was. The game searches again until a take passes.
+- **The same ledge and calls always give the same clips, scores and threshold.** Three whole games are tested
+  against their recorded hops and figures. A link with `?ledge=` names the ledge of any game that's started
+  from the first screen, and Play again chooses a new one.
+- **Difficulty is set from the last clip's actual evidence.** If you follow that, the next clip with any
+  evidence holds less, down to 1 bit. If you don't, it holds more, or at least 150 bits, as the first clip
+  does. This is proved. How much more or less is only tested, as is that the clips settle near what a player
+  can sense.
+- **A clip with no evidence is a *blank*, and never counts for or against you.** It isn't one of the twenty,
+  and has the same number as the clip after it. Its verdict says only that the ideal observer can't say.
+  It's proved that the scorecard has your answer to every other clip, once, and that a blank leaves it as it
+  was. It's also proved that the game looks for one only after five clips, and never twice running. How often
+  it does is only tested, as is that your call on a blank makes no difference to later clips.
+- **A fluke is scored by the truth,** for you and the ideal observer alike. But the difficulty and your
+  threshold go by whether you followed the evidence.
+- **Your threshold comes with a range,** since twenty calls place it only to within a factor of two or so.
+  Tests show that the estimate finds the threshold of simulated players.
+- **A game's *warm-up* never counts toward a threshold, your level or your progress.** Leaving out blanks,
+  find the first three calls running that follow the evidence. If they begin by clip 6, the calls before them
+  are the warm-up, and otherwise there's none. It's proved that a threshold or a level is worked out from just
+  the scored calls after it. Results with a threshold say how long it was, if there was one. The clips, the
+  scores and the list of clips take no notice of it.
 
 ### The picture
 
-| Rule | Proved | Only tested |
-|-|-|-|
-| A reversed clip has exactly the same frames in the opposite order. | It has the forward clip's frames, streaks included, from last to first, with the same still grains, water and camera. | That the page plays them from the start, in order and at an even pace, that only the grains and their streaks move, and that a reversed hop moves just as a real one would. |
-| No grain appears or vanishes. | Every frame of every clip has just the grains that the ledge began with, and so does the first screen's waterfall, however it's wound. A grain with any part in view is among those to paint, for any camera near the scene. | That they're painted, each in its place and color, even at the picture's edge, and that those that move stay in the picture. In a collapse, one can pass behind another for a moment. |
-| A grain has a streak just while it's in the air. | Streaks are made for just the grains whose hops are under way, and each is centered on its grain. The first screen's waterfall paints none. | When a hop is under way, that each frame gets its own streaks, and their length, color and fading, before a call, in a review and from the record. How a collapse looks was judged only by eye. |
-| A streak never hides a grain. | In each frame, every streak is painted before any grain's face. | That the faces show in their places and colors among streaks, and that a review's arrows are drawn over them. |
-| Chevrons mark where the current runs. | Nothing. | That they point downstream in just the gaps where the current adds to a hop's evidence. They're drawn only in the pool, and grains can hide them. |
-| After a call on an upright phone, the whole picture, the verdict's headline and the button that goes on are in view. The rest may need a scroll. | Nothing. | That they are for every kind of verdict, at six sizes down to 375 by 553 and 320 by 568, in practice too, at the browser's usual size of text. |
-| A small screen hides nothing of a review's picture, the list of clips or the record. | Nothing. | That nothing overlaps the picture, and that the record's chart and each list's headings and columns are in view, in windows from 320 pixels wide. |
+- **A reversed clip has exactly the same frames in the opposite order.** This is proved, down to the streaks,
+  the still grains, the water and the camera. It's only tested that the page plays them from the start at an
+  even pace, that only the grains and their streaks move, and that a reversed hop moves as a real one would.
+- **No grain appears or vanishes.** It's proved that every frame has just the grains that the ledge began
+  with, as does the first screen's waterfall however it's wound. A grain with any part in view is proved to be
+  among those to paint, for any camera near the scene. It's only tested that each is painted in its place and
+  color, even at the picture's edge, and that those that move stay in the picture.
+- **A grain has a soft *streak* just while it's in the air,** in its own color, which follows its path and
+  fades with distance. It's part of the frame, so it stays when you pause or scrub. A short one is broad and a
+  long one tapers, and with more than four grains in the air they're all fainter. It's proved that streaks are
+  made for just the grains whose hops are under way, each centered on its grain, and that the first screen's
+  waterfall paints none. When a hop is under way, which frame gets which streaks, and how they look are only
+  tested. How a collapse looks was judged only by eye.
+- **A streak never hides a grain's face,** or a review's arrows and figures. It covers only the dark outline of a
+  grain that's in the air, so that the two join. It's proved that every streak is painted before any face.
+- **Chevrons point downstream in just the gaps where the current adds to a hop's evidence.** They're drawn
+  only in the pool, and grains can hide them.
+- **A small screen hides nothing of a review's picture, the list of clips or the record.** This is tested in
+  windows from 320 pixels wide.
+- **After a call on an upright phone, the picture, the verdict's headline and the button that goes on are in
+  view.** The rest may need a scroll. This is tested at six sizes, down to 375 by 553 and 320 by 568.
 
-### Evidence and scoring
+### A clip's direction is secret
 
-| Rule | Proved | Only tested |
-|-|-|-|
-| Every hop has a possible reverse. | The reverse is allowed, puts the same grain back, and needs only a finite number of heads. Only the coins decide whether a nudged grain hops. So the water could have made any reversed clip. | That the coins are fair, and that every gap is nudged equally often both ways. |
-| The evidence comes from the hops' chances. | A hop's evidence is the flips that its reverse needs, less its own. A clip's is the sum for its hops as they're shown, and reversing it changes only the sign. The check on a take would pass its reverse too, so it doesn't turn flukes away. | That the evidence is right as often as its odds say, at 1 to 4 bits, in whole games. |
-| A review accounts for the clip's evidence. | It counts each hop in the order shown, and its total runs from zero to the clip's evidence. Its drift is the hops with the current less those against it, and its fall and drift add up to that evidence. | That the fall is the height that the grains lost, and that the page shows these figures. Where hops crowd together, some may get no figure in the picture. |
-| Difficulty is set from the clip's actual evidence. | Blanks aside, if you follow a clip's evidence, the next holds less, down to 1 bit. If you don't, it holds more, or at least 150 bits, as the first clip does. The game looks for a blank only after five clips, and not just after another. | How large each step is, how often there's a blank, and that the clips settle near what a player can sense. |
-| Clips with no evidence never count against you. | Calling one leaves the scorecard exactly as it was. The card has your answer to every other clip, once. | That the page's scores and threshold come from that card, and that your call on a blank makes no difference to later clips. |
-| Your threshold is where you're right three times in four. | Nothing. | That the estimate finds the threshold of simulated players. |
-| Warm-up calls never count toward your threshold or level. | The warm-up is just the calls before the first three running that follow the evidence, if those begin by clip 6. A threshold or a level is worked out from all the calls after each game's warm-up, and no others. | That the page shows those figures, and that a game with no warm-up has the threshold that it had before this rule. |
-| The same ledge and calls always give the same clips, scores and threshold. | Nothing. | That three whole games match their recorded hops, scores and thresholds. |
-
-### Keeping a clip's direction secret
-
-| Rule | Proved | Only tested |
-|-|-|-|
-| A coin decides each clip's direction. | It's tossed once, after the take is chosen, and is told nothing about the take. The clip is played the way that it fell. | That it's fair for blanks, flukes, faint clips, strong ones and first ones, and doesn't follow the toss before. |
-| A streak doesn't tell which way a clip was filmed. | Nothing. A reversed clip is proved to have the same streaks, but a telltale tail would pass that too. | That they lie where they would if the grains had really hopped that way, and that a streak's two ends are painted alike. |
-| A clip's timing doesn't mark its start. | A take is one whole run, whose length is fixed beforehand. It's timed and shown alike from both ends, apart from rounding. The score that the search gives a run ignores when its hops came, and the check on a take would pass its reverse too. | That nothing but that score and that check chooses the take. That when the hops come is hardly a better guide than guessing, in takes of 0, 2, 8 and 25 bits, and in whole games' clips of 8 bits or less. |
-| A clip doesn't open where the last one closed. | Nothing. | That at least a quarter of the columns have a new grain on top. |
-| The water doesn't mark a clip's start. | It pours over the lip at both ends of every clip, since a take is used only if it passes that check. | That it's painted the same throughout. |
-| Until you call a clip, only its picture tells you about it. | Until then, the game gives the page only the frames. Code for a screen won't compile if it reads the clip, calls it in a copy of the game, or asks where its grains or streaks are. | That the page's elements, text and attributes are the same for forward and backward clips, blanks and flukes. That covers the usual attributes, and any that the code or the style sheet names. |
+- **A coin decides the direction.** It's proved to be tossed once, after the take is chosen, and to be told
+  nothing about the take, and the clip is played the way that it fell. It's only tested that it's fair for
+  every kind of clip, and doesn't follow the toss before.
+- **Until you call a clip, only its picture tells you about it.** It's proved that the game gives the page only
+  the frames. Code for a screen won't compile if it reads the clip, calls it in a copy of the game, or asks
+  where its grains or streaks are. It's only tested that the page's elements and text are the same for every
+  kind of clip, as are the usual attributes and any that the code or the style sheet names.
+- **A streak reaches as far ahead of its grain as behind,** a tenth of a second each way, since a tail would
+  give the direction away. Tests show that its two ends are painted alike, and that a reversed clip's streaks
+  lie where they would if the grains had really hopped that way.
+- **A clip's timing doesn't mark its start.** It's proved that a take is one whole run of a length that's fixed
+  beforehand, that it's timed and shown alike from both ends apart from rounding, and that the search's score
+  ignores when its hops came. It's only tested that nothing but that score and the check chooses the take, and
+  that timing is hardly a better guide than guessing, in takes of 0, 2, 8 and 25 bits and in whole games' clips
+  of 8 bits or less.
+- **The water doesn't mark a clip's start.** It's proved to pour over the lip at both ends, because of the
+  check on each take. It's only tested that it's painted the same throughout.
+- **A clip doesn't open where the last one closed.** Tests show that at least a quarter of the columns have a
+  new grain on top.
 
 ### Presses
 
-| Rule | Proved | Only tested |
-|-|-|-|
-| A clip is called only by a press made once it has begun. | Nothing. | That an arrow, the mouse or a finger that went down earlier doesn't call it, and that a fresh press does. |
-| A double tap or double click on a call leaves its verdict showing, and one on See your results leaves those. | Nothing. | That it does, for calls at six sizes of window. The second press is dropped if it's within half a second and 100 pixels of the first. Keys always go on at once. |
-| A double tap or double click on Erase my record leaves the question open. | Nothing. | That the second press is dropped in the same way, wherever it lands on the question's buttons, at four sizes of window. A third, more than half a second after the first, is a new press. |
+- **A clip is called only by a press that's made once it has begun,** whether by key, mouse or finger.
+- **A double press counts once** on a button that changes the screen, calls a clip or goes on from one, and on
+  Erase my record and its question. A tap or a click is dropped if it's within half a second and 100 pixels of
+  the last one that counted, so a third that comes later is a new press. Keys always act at once.
 
-### The record
+### Your record
 
-| Rule | Proved | Only tested |
-|-|-|-|
-| Practice never changes your list, your level, your best or your count. | A game is practice just if its ledge is remembered at its first call, and it stays that way. That call remembers the ledge, and forgets another only if 200 remain. No call in practice changes the list, the best or the count. | That the page says which games are practice, across reloads and tabs, that the level comes from the list, and that it's the oldest ledge that's forgotten. |
-| No clip of a game is called twice, and no game is recorded twice. | The record takes a call only from a tab that's up to date with the game, and a refused call changes nothing. It never takes the same call again, or any in a game that's finished or given up. Only a game's twentieth call with evidence lists it, and that leaves nothing to continue. | That the page saves each call before it shows the verdict, even in a tab that missed the others' news. That it warns before giving up, that a stopped tab gives the right reason, and that a game that lost a call can't be continued. |
-| The record lists your latest 100 games. | A game is added with the next number and just its own answers. The others stay, except that the oldest goes once there are 100. | That the page shows them newest first, with the right dates, figures and chart, that the best is the lowest threshold, and that looking changes nothing. |
-| Your level is from five games' calls, and never from blanks. | Of the games that qualify, it takes the last five, or all if there are fewer. It's worked out as one game's threshold is, from just their calls on clips with evidence, after their warm-ups. | That the games that qualify are the listed ones that found a threshold, and the figures themselves. |
-| You're keener or duller only if the ranges are apart. | A change is reported only if one range ends below the start of the other, and in the right direction. | That it's reported when they are, which games are compared, and that it waits for ten with a threshold. |
-| Erasing asks first. | Erase my record goes ahead only after a yes. It clears the list, the best and the count, and leaves the ledges and the unfinished game as they were. | That the question shows from when it's asked until it's answered, and at no other time. That the page then shows none of what was erased, and numbers the next game 1. |
-| The record is shown as erased only if it is. | Nothing. | That the page and the browser's storage agree after erasing, with storage full or not, in a tab that has lost a call and whatever another has done since. That no later save carries out an erasure that failed. |
-| A tab that couldn't save keeps its next game, and undoes nothing that another tab saved. | If another has saved meanwhile, then once its own game is over it goes by the other's list, count and unfinished game. | That it saves nothing until then, that the next game is saved once there's room, and that the lost game's ledge is remembered. |
-| A continued or reopened game is the one that you played. | Each call adds just its own answer to those that are kept. | That replaying those answers gives the same clips, scores and threshold. |
+- **The record lists your latest 100 finished games,** newest first, and charts their thresholds. A row opens
+  that game's results, and looking changes nothing. A game is dated by your own calendar at its last call. One
+  that drops off the list, or was played before there was a list, still counts toward your best, your count and
+  the numbering. It's proved that a game is added with the next number and just its own answers, and that the
+  others stay, except that the oldest goes once there are 100.
+- **Your best is your lowest threshold.** A best that an earlier version saved is kept unless a listed game is
+  lower by today's rules.
+- **Your *level* is one threshold from the calls of the latest five listed games that found one,** or of as many
+  as there are. It's proved to take the last five that qualify, and to leave out their blanks. Which games
+  qualify, and the figures themselves, are only tested.
+- **Your *progress* compares your level with that of the five such games before,** once there are ten. You're
+  keener or duller only if the two ranges neither overlap nor touch. It's proved that a change is reported only
+  then, and in the right direction. It's only tested that it's always reported then, and which games are
+  compared. Ranges whose ends are shown as the same figure, such as 1.68 and 1.72, count as touching, which can
+  happen only below about 2 bits.
+- **A game is *practice* if this browser called any clip on its ledge in an earlier game,** finished or not. The
+  page says so, as does the text that Challenge a friend copies. The last 200 ledges are remembered. It's proved
+  that a game's first call settles whether it's practice, remembers its ledge, and forgets another only if 200
+  remain, and that practice never changes your list, your best or your count. It's only tested that the oldest
+  ledge is the one forgotten, and that your level comes from the list.
+- **One unfinished game is kept, from its first call.** Continue goes on from the first clip that you haven't
+  called. The first call of another game gives it up for good, after a warning.
+- **A continued or reopened game is the one that you played.** Only its answers are saved, so finding its clips
+  again takes up to a few seconds, and a full record is about 120 KB. It's proved that each call adds just its
+  own answer. It's only tested that replaying those gives the same game.
+- **No clip of a game is called twice, and no game is recorded twice.** A tab whose game has gone on elsewhere,
+  or been given up, says so and takes no more calls. It's proved that the record takes a call only from a tab
+  that's up to date, never takes it again, and is unchanged by one that it refuses. It's also proved that only
+  the twentieth call with evidence lists a game, and leaves nothing to continue. It's only tested that the page
+  saves each call before it shows the verdict, even in a tab that missed the others' news.
+- **Erase my record asks first.** It's proved to go ahead only after a yes, to clear the list, the best and the
+  count, and to keep the ledges and the unfinished game. It's only tested that the question shows just from
+  asking to answering, that asking stops a listed game that's still opening, and that the next game is number 1.
 
-### Hints that the evidence doesn't count
+### When the browser can't save
 
-The first figures are from 1,000 simulated games, and the rest from 600.
+- **The page says so, and you can still play a whole game in that tab.** Once there's room, its next call saves
+  all that it couldn't.
+- **A game that lost a call can't be continued** after a reload or in another tab, until a later save succeeds,
+  since that would call clips twice. If any of its calls was saved, its ledge stays practice.
+- **A tab that couldn't save undoes nothing that another tab has saved since.** Its game then stays unsaved, and
+  isn't listed. It's proved that once that game is over, the tab goes by the other's list, count and unfinished
+  game. It's only tested that it saves nothing until then, that its next game is kept like any other, and that
+  its next saved call, or erasing, makes the lost game's ledge practice.
+- **The record is shown as erased only if it is.** If the browser won't erase it, the page says so and goes on
+  showing it, and no later save erases it.
 
-- A blank's hops cancel out, but its grains may still have drifted, and climbed as far to make up for
-  it. Of 512 blanks with some drift, calling by the current got 74% right. So a blank's verdict says
-  only that the ideal observer can't say.
-- Where there's evidence, hops come slightly early, which would call up to 54% of clips right. In
-  blank clips there's no such lean.
-- The rock's colored bands are tidier at the true start. That would call 51% of blanks right, 56% of
-  clips of 4 to 15 bits, and 90% or more of stronger ones.
-- A clip is usually filmed soon after the last, on the same ledge. Someone who remembered the height
-  of every column could call 56% of blanks right, and 64% of flukes.
+## Limits
+
+Stet's pages are experimental, and this one has been tried only in Chromium.
+
+**The threshold can mislead.**
+
+- Someone who needs more than five clips to learn has no warm-up, so all their early misses count, and they may
+  get a poor threshold or none. Three lucky calls also end a warm-up, and any misses after them count.
+- The warm-up leaves out real misses too, which flatters a player who finds the first clips hard. A simulated
+  one who needs 67 bits throughout is typically told 58, and would be told 69 without it.
+- A lucky guesser may get a threshold, in up to about one game in six. Of 1,000 that were simulated, 135 were
+  given one, typically near 90 bits.
+
+**A clip has hints that its evidence doesn't count.** The first figure is from 1,000 simulated games, and the
+rest are from 600.
+
+- A blank's grains may have drifted, and climbed as far to make up for it. Of 512 blanks with some drift,
+  calling by the current got 74% right.
+- Where there's evidence, hops come slightly early, which would call up to 54% of clips right. Blanks have no
+  such lean.
+- The rock's colored bands are tidier at the true start. That would call 51% of blanks right, 56% of clips of
+  4 to 15 bits, and 90% or more of stronger ones.
+- A clip is usually filmed soon after the last, on the same ledge. Someone who remembered the height of every
+  column could call 56% of blanks right, and 64% of flukes.
+
+**A save may not last.**
+
+- A browser that's killed, and not closed, may lose its last minute of saves. A finished game can then be gone
+  from the record, and be offered to continue from a clip whose answer you've seen.
+- Two tabs that call within a few milliseconds of each other could both be heard, since a browser has no lock
+  on its storage.
+- A damaged record is dropped without a word. The page opens as if new, and no ledge is practice. If storage is
+  cleared during a game, the page wrongly says that it was continued in another tab.
+- The version of the page from before the record drops the list and the unfinished game at its first call. This
+  one then says that those games were played before there was a list.
+- If none of a game's calls could be saved, only that tab remembers its ledge, so a reload before it next saves
+  forgets that the ledge is practice.
+
+**The picture and the keys have small faults.**
+
+- Where hops crowd together, a review may never show what one was worth. The total still counts it.
+- In a collapse, one grain can hide another, for a fifth of a second or so.
+- The waterfall may pour at a pothole. The lip is the first column that has lost two grains, and in about one
+  game in 500 that's far upstream. The evidence is still exact.
+- Phones are tested at the browser's usual size of text. With large text, a clip that's watched from the results
+  can run off the screen, along with Close and Reverse it. A tap outside closes it.
+- Enter doesn't go on once you've clicked the scrubber or the picture, and N doesn't on a Russian keyboard. Next
+  clip still works.
 
 ## The code
 
-It's all in site/src, with each file's tests beside it.
+It's all in site/src.
 
 | Part | Files |
 |-|-|
@@ -232,9 +262,14 @@ It's all in site/src, with each file's tests beside it.
 | The game | game, scorecard, warm_up, threshold, records, draft, level, wording |
 | Frames and the camera | motion, film, camera, reel |
 | Painting | paint, paint_land, paint_water, paint_streaks, paint_marks |
-| The page's state | navigation, session, replay, saving, stored, projector, keys, presses |
+| The page's state | navigation, session, replay, projector, keys, presses |
+| Saving | saving, stored |
 | Views | app, welcome, waterfall, play, screen, review, verdict, trail, results, curves, history, share, help, standing, record_screen, game_list, trend |
 
-The page uses Stet's look, icons, dialog, shortcuts, toasts and data table. Stet has no part for
-charts, so those are SVG. It leaves out widgets/tooltips, since nothing needs a tip but a chart's
-dots, and those have SVG's own titles.
+A file's tests are beside it. Those that span several files are named for their subject: erasing, old_saves,
+other_tabs, practice, secrecy and unsaved. What the tests share is in helpers/, apart from a few helpers that
+need a module's private names, and so stay in its own tests.
+
+The page uses Stet's look, icons, dialog, shortcuts, toasts and data table. Stet has no part for charts, so
+those are SVG. It leaves out widgets/tooltips, since nothing needs a tip but a chart's dots, and those have
+SVG's own titles.

@@ -1,8 +1,21 @@
 import test_tabs { css, open_blank_tab, wait }
 import ./helpers/layout { fits_height }
-import ./helpers/visit { load_game, start_game }
+import ./helpers/visit { load_game, start_game, wait_for_lead_in }
 
 with test_tabs
+
+test "the example in README.md runs as it's shown" {
+  tab = start_game(11)
+  tab.press("left")
+  expect tab.texts(css(".verdict h2")) == ["Right."]
+  expect tab.texts(css(".stage figcaption")) == [
+    "On balance, the grains climbed 170 steps and drifted 11 hops against the current, which makes 181 bits for backward.",
+  ]
+  tab.click("Next clip")
+  wait_for_lead_in()
+  tab.click("Forward")
+  expect tab.texts(css(".verdict dd"))[0] == "84 bits"
+}
 
 test "random clicks and keys never break the page" {
   set_time_limit(180s)
